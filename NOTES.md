@@ -1,0 +1,18 @@
+# Notes
+
+## Open questions about the spec
+- **Which knots count as "simple"?** Three colors can't prove every knot knotted: the figure-eight
+  knot has no such coloring. So only knots that have one are used, and on these pages a loop that
+  can't be colored is always a plain loop. That isn't true of loops in general.
+- **How similar are "similar crossing counts"?** Any spread could leak a hint, so they're equal.
+
+## Rules that must always hold
+1. Every loop that the key calls unknotted comes with twists, overlaps and slides that can each be
+   undone or made where the key says, and that end in a plain circle.
+2. Every loop that the key calls knotted comes with a coloring in which each strand has one color,
+   each crossing shows one color or all three, and more than one color is used.
+3. No loop could be given both answers.
+4. The picture is the loop that the answer is about, and I can see which cord is on top at every
+   crossing.
+5. All the loops on a page have the same number of crossings, so messiness gives nothing away.
+6. The key that I print belongs to the puzzle that I print.
