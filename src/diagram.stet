@@ -48,6 +48,8 @@ pub fn Diagram.from_code(code: Str) -> Diagram {
 
 pub fn Diagram.crossing_count(self) -> Size { @passes.size / 2 }
 
+pub fn Diagram.edges(self) -> List<Size> { List.filled_by(@passes.size, edge => edge) }
+
 // The passes and edges are numbered in a ring.
 pub fn Diagram.next(self, at: Size) -> Size {
   if at + 1 == @passes.size { 0 } else { at + 1 }

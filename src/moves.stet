@@ -47,12 +47,12 @@ fn joins(diagram: Diagram, edge: Size, a: Size, b: Size) -> Bool {
 }
 
 // At how many of its two ends an edge is on top.
-fn height(diagram: Diagram, edge: Size) -> Int {
+pub fn height(diagram: Diagram, edge: Size) -> Int {
   at_start = if diagram.passes[edge].is_over { 1 } else { 0 }
   at_start + if diagram.passes[diagram.next(edge)].is_over { 1 } else { 0 }
 }
 
-fn is_curl(diagram: Diagram, edge: Size) -> Bool {
+pub fn is_curl(diagram: Diagram, edge: Size) -> Bool {
   (a, b) = ends(diagram, edge)
   a == b
 }
@@ -91,7 +91,7 @@ pub fn apply(diagram: Diagram, move: Move) -> Diagram {
     }
     // Each of the three cords now meets the other two in the opposite order.
     :slide(top, middle, bottom) => {
-      var passes = diagram.passes
+      var passes = copy diagram.passes
       passes.swap(top, diagram.next(top))
       passes.swap(middle, diagram.next(middle))
       passes.swap(bottom, diagram.next(bottom))
