@@ -15,9 +15,28 @@ pub fn average(points: [Point]) -> Point {
   total / F64(points.size)
 }
 
+pub data Square { center: Point, side: F64 }
+
+pub fn bounding_square(points: [Point]) -> Square {
+  require points.size > 0
+
+  var low = points[0], high = points[0]
+  for point in points {
+    low = low.min(point)
+    high = high.max(point)
+  }
+
+  Square { center: low.mix(high, 0.5), side: (high - low).max_abs_component() }
+}
+
 pub data Segment { from: Point, to: Point }
 
 pub fn Segment.vector(self) -> Point { @to - @from }
+
+// How far along the segment, from 0 to 1, it comes nearest to a point.
+pub fn Segment.nearest(self, point: Point) -> F64 {
+  ((point - @from).dot(@vector()) / @vector().length_squared()).clamp(0.0, 1.0)
+}
 
 // How far along each of two segments they meet, from 0 up to but not including 1. So a meeting at a
 // joint belongs to just one segment. Whether they meet is exact for whole coordinates.

@@ -10,6 +10,7 @@ pub data Necklace {
   beads: List<Point>,  // the crossings come first
   route: List<Size>,   // the beads in order along the cord, from the first pass
   passes: List<Size>,  // where each pass is in the route
+  faces: List<Face>,   // all but the outer one
 }
 
 pub fn Necklace.crossing_count(self) -> Size { @passes.size / 2 }
@@ -23,6 +24,11 @@ pub fn Necklace.link(self, position: Int) -> Segment {
   Segment { from: @point_at(position), to: @point_at(position + 1) }
 }
 
+// Which way the cord runs through a bead.
+pub fn Necklace.heading(self, position: Int) -> Point {
+  @point_at(position + 1) - @point_at(position - 1)
+}
+
 // The positions of the crossings at an edge's two ends.
 pub fn Necklace.span(self, edge: Size) -> (Size, Size) {
   (@passes[edge], if edge + 1 == @passes.size { @route.size } else { @passes[edge + 1] })
@@ -31,6 +37,20 @@ pub fn Necklace.span(self, edge: Size) -> (Size, Size) {
 pub fn Necklace.edge_line(self, edge: Size) -> Polyline {
   (first, last) = @span(edge)
   Polyline(List.filled_by(last - first + 1, i => @point_at(first + i)))
+}
+
+// This is negative for the outer face, which is walked around the other way.
+pub fn Necklace.area(self, face: Face) -> F64 {
+  var doubled = 0.0
+  for side in face {
+    (first, last) = @span(side.edge)
+    for position in first..last {
+      swept = @point_at(position + 1).cross(@point_at(position))
+      doubled += if side.is_left { swept } else { -swept }
+    }
+  }
+
+  doubled / 2.0
 }
 
 // Whether two links cross anywhere but at a bead that they share.
@@ -55,7 +75,7 @@ pub fn first_placing(tangle: Tangle, radius: F64) -> Necklace {
   require tangle.diagram.crossing_count() > 0
 
   var necklace = threaded(tangle)
-  neighbors = triangulation(necklace, tangle.inner_faces())
+  neighbors = triangulation(necklace)
   var points = List.filled(neighbors.size, vec2(0.0, 0.0))
 
   rim = tangle.outer_face().flat_map(side => beads_along(necklace, side))
@@ -92,7 +112,12 @@ fn threaded(tangle: Tangle) -> Necklace {
     }
   }
 
-  Necklace { beads: List.filled(bead_count, vec2(0.0, 0.0)), route, passes }
+  Necklace {
+    beads: List.filled(bead_count, vec2(0.0, 0.0)),
+    route,
+    passes,
+    faces: tangle.inner_faces(),
+  }
 }
 
 // The beads between an edge's crossings, in the order that a walk around a face meets them.
@@ -103,10 +128,10 @@ fn beads_along(necklace: Necklace, side: Side) -> List<Size> {
 }
 
 // Each point's neighbors. The points are the beads, and then a hub for each face.
-fn triangulation(necklace: Necklace, faces: [Face]) -> List<List<Size>> {
+fn triangulation(necklace: Necklace) -> List<List<Size>> {
   var pairs =
     List.filled_by(necklace.route.size, i => (necklace.bead_at(i), necklace.bead_at(i + 1)))
-  for number, face in faces {
+  for number, face in necklace.faces {
     beads = face.flat_map(side => beads_along(necklace, side))
     for i, bead in beads {
       pairs.push((bead, necklace.beads.size + number))
@@ -115,7 +140,7 @@ fn triangulation(necklace: Necklace, faces: [Face]) -> List<List<Size>> {
     }
   }
 
-  var neighbors = List.filled(necklace.beads.size + faces.size, List<Size>())
+  var neighbors = List.filled(necklace.beads.size + necklace.faces.size, List<Size>())
   for (a, b) in pairs {
     neighbors[a].push(b)
     neighbors[b].push(a)
