@@ -98,7 +98,7 @@ pub fn Polyline.stretch(self, from: F64, to: F64) -> List<Point> {
   points + [@point_at(end)]
 }
 
-fn Polyline.wrapped(self, place: F64) -> F64 { (place + @length()) % @length() }
+pub fn Polyline.wrapped(self, place: F64) -> F64 { (place + @length()) % @length() }
 
 // The shorter way between two places on a closed line.
 pub fn Polyline.separation(self, a: F64, b: F64) -> F64 {

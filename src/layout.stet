@@ -1,9 +1,10 @@
 // Draws a tangle as a smooth cord.
 import math { tau }
-import ./geometry { Point, bounding_square, on_circle }
+import ./diagram { Diagram }
+import ./geometry { Point, average, bounding_square, on_circle }
 import ./necklace { Necklace, first_placing }
 import ./picture { Picture, cord_width }
-import ./relax { relaxed }
+import ./relax { Anchor, relaxed }
 import ./tangle { Tangle }
 
 // The length of a necklace's link in a picture.
@@ -13,16 +14,59 @@ const rounds = 50
 
 // Returns none if the cord didn't settle into a picture that's easy to read.
 pub fn draw(tangle: Tangle) -> Picture? {
-  Picture.of(tangle.diagram, turned_to_fit_square(settled_line(tangle)))
+  if tangle.diagram.passes.is_empty() { return circle() }
+  Picture.of(tangle.diagram, turned_to_fit_square(smoothed(settled(tangle))))
 }
 
-fn settled_line(tangle: Tangle) -> List<Point> {
-  crossings = tangle.diagram.crossing_count()
-  if crossings == 0 {
-    return List.filled_by(90, i => on_circle(tau * F64(i) / 90.0, 3.0 * link_length))
+// Like `draw`, for the tangle that one move has left. Its crossings stay near where they were in
+// the picture before the move, so that the eye can follow the cord from one to the other.
+pub fn draw_after(before: Picture, tangle: Tangle) -> Picture? {
+  if tangle.diagram.passes.is_empty() { return circle() }
+
+  // For each pass, its place in the earlier picture.
+  earlier: List<Size> = tangle.diagram.passes.map(
+    pass => before.diagram.passes.find(pass) else panic("a move adds no crossings")
+  )
+  necklace = lined_up(settled(tangle), before, earlier)
+  anchors = List.filled_by(earlier.size, at => Anchor {
+    bead: necklace.bead_at(necklace.passes[at]),
+    point: before.point_past(earlier[at], 0.0) / link_length,
+  })
+
+  Picture.of(tangle.diagram, smoothed(relaxed(necklace, rounds / 2, anchors)))
+    else Picture.of(tangle.diagram, smoothed(necklace))
+}
+
+// Turns and shifts a necklace to match the cord just before and after each pass in a picture.
+fn lined_up(take necklace: Necklace, picture: Picture, passes: [Size]) -> Necklace {
+  var points = List<Point>(), goals = List<Point>()
+  for at, position in necklace.passes {
+    for links in [-1, 1] {
+      points.push(necklace.point_at(position + links))
+      goals.push(picture.point_past(passes[at], F64(links) * link_length) / link_length)
+    }
   }
 
-  smoothed(relaxed(first_placing(tangle, radius: 2.0 + 2.2 * F64(crossings).sqrt()), rounds))
+  (center, goal_center) = (average(points), average(goals))
+  var cosines = 0.0, sines = 0.0
+  for i, point in points {
+    cosines += (point - center).dot(goals[i] - goal_center)
+    sines += (point - center).cross(goals[i] - goal_center)
+  }
+
+  turn = on_circle(sines.atan2(cosines), 1.0)
+  for edit bead in necklace.beads { bead = (bead - center).rotate(turn) + goal_center }
+  necklace
+}
+
+fn circle() -> Picture? {
+  points = List.filled_by(90, i => on_circle(tau * F64(i) / 90.0, 3.5 * link_length))
+  Picture.of(Diagram.circle(), points)
+}
+
+fn settled(tangle: Tangle) -> Necklace {
+  radius = 2.0 + 2.2 * F64(tangle.diagram.crossing_count()).sqrt()
+  relaxed(first_placing(tangle, radius), rounds)
 }
 
 fn turned_to_fit_square(points: [Point]) -> List<Point> {

@@ -1,5 +1,4 @@
 import random
-import ./diagram { Diagram }
 import ./knots { Knot }
 import ./scramble { Look, scramble }
 
@@ -27,9 +26,26 @@ test "nearly every scrambled loop settles into a legible picture" {
 
 test "as a necklace settles, no cords cross and no face turns inside out" {
   var rng = random.new(each(0..3))
-  tangle = scrambled(edit rng)
-  necklace = relaxed(first_placing(tangle, 10.0), each(1, 5, 20))
+  start = scrambled(edit rng)
+  necklace = relaxed(first_placing(start, 10.0), each(1, 5, 20))
   expect not necklace.has_stray_crossing()
-  expect necklace.area(tangle.outer_face()) < 0.0
-  expect tangle.inner_faces().all(face => necklace.area(face) > 0.0)
+  expect necklace.area(start.outer_face()) < 0.0
+  expect start.inner_faces().all(face => necklace.area(face) > 0.0)
+}
+
+test "after a move, the crossings stay near where they were" {
+  var rng = random.new(each(0..3))
+  start = scrambled(edit rng)
+  move = tangle.untangle(start)?.first() else panic("not untangled")
+  before = draw(start) else panic("not drawn")
+  after = draw_after(before, start.after(move)) else panic("not drawn")
+
+  var drift = 0.0
+  for at, pass in after.diagram.passes {
+    earlier = before.diagram.passes.find(pass) else panic("a new crossing")
+    drift += geometry.distance(after.point_past(at, 0.0), before.point_past(earlier, 0.0))
+  }
+
+  // Neighboring crossings are about five cord widths apart.
+  expect drift / F64(after.diagram.passes.size) < 2.5 * cord_width
 }

@@ -109,7 +109,10 @@ fn Picture.is_near(self, a: F64, b: F64) -> Bool { @line.separation(a, b) <= cro
 // The whole closed line, with no gaps.
 pub fn Picture.points(self) -> [Point] { @line.points }
 
-pub fn Picture.crossing_point(self, at: Size) -> Point { @line.point_at(@meetings[at].place) }
+// The point that's some way along the cord from a pass.
+pub fn Picture.point_past(self, at: Size, way: F64) -> Point {
+  @line.point_at(@line.wrapped(@meetings[at].place + way))
+}
 
 // A piece of cord that runs from one underpass to the next.
 pub data Strand { first_edge: Size, points: List<Point> }

@@ -15,13 +15,17 @@ const crossing_repulsion = 2.0
 const crossing_range = 2.6
 const inflation = 0.25
 const roomy_area = 8.0
+const anchoring = 0.25
 
 const time_step = 0.03
 const momentum = 0.9
 const max_step = 0.08
 const steps_per_round = 15
 
-pub fn relaxed(take start: Necklace, rounds: Int) -> Necklace {
+// A spring that draws a crossing's bead toward a point.
+pub data Anchor { bead: Size, point: Point }
+
+pub fn relaxed(take start: Necklace, rounds: Int, anchors: [Anchor] = []) -> Necklace {
   var necklace = start
   for _ in 0..rounds {
     respaced = evenly_spaced(necklace)
@@ -29,7 +33,7 @@ pub fn relaxed(take start: Necklace, rounds: Int) -> Necklace {
 
     pairs = nearby_pairs(necklace)
     var velocities = List.filled(necklace.beads.size, vec2(0.0, 0.0))
-    for _ in 0..steps_per_round { step(edit necklace, edit velocities, pairs) }
+    for _ in 0..steps_per_round { step(edit necklace, edit velocities, pairs, anchors) }
   }
 
   necklace
@@ -79,7 +83,7 @@ fn nearby_pairs(necklace: Necklace) -> List<Pair> {
   pairs
 }
 
-fn step(edit necklace: Necklace, edit velocities: [Point], pairs: [Pair]) {
+fn step(edit necklace: Necklace, edit velocities: [Point], pairs: [Pair], anchors: [Anchor]) {
   var forces = List.filled(necklace.beads.size, vec2(0.0, 0.0))
   var limits = List.filled(necklace.beads.size, max_step)
   pull_along_links(necklace, edit forces)
@@ -88,6 +92,9 @@ fn step(edit necklace: Necklace, edit velocities: [Point], pairs: [Pair]) {
   spread_crossings(necklace, edit forces)
   inflate_small_faces(necklace, edit forces)
   keep_apart(necklace.beads, pairs, edit forces, edit limits)
+  for anchor in anchors {
+    forces[anchor.bead] += (anchor.point - necklace.beads[anchor.bead]) * anchoring
+  }
 
   for bead, edit velocity in velocities {
     velocity = velocity * momentum + forces[bead] * time_step
