@@ -118,3 +118,20 @@ pub fn Diagram.renumbered(self) -> Diagram {
 
   Diagram(passes)
 }
+
+// Two diagrams have the same fingerprint if they differ only in where the cord starts, which way it
+// runs, or by a mirror.
+pub fn Diagram.fingerprint(self) -> List<(Int, Bool)> {
+  size = @passes.size
+  var readings = List<List<(Int, Bool)>>()
+  for start, first in @passes {
+    for direction in [1, -1] {
+      readings.push(List.filled_by(size, i => {
+        at = (start + i * direction).floor_mod(size)
+        (((@partner(at) - at) * direction).floor_mod(size), @passes[at].is_over == first.is_over)
+      }))
+    }
+  }
+
+  readings.min() else []
+}

@@ -26,3 +26,12 @@ test "a mirror image has the same faces" {
 test "crossings are renumbered in the order that they're met" {
   expect Diagram.from_code("Q< f> Z< q> F< z>").renumbered() == Diagram.from_code(trefoil)
 }
+
+test "a fingerprint ignores the start, the direction and mirrors, but not a switched crossing" {
+  diagram = Diagram.from_code("A< B> D< d> C< a> b< c>")
+  start = each(0..8)
+  shifted = Diagram(diagram.passes[start..] + diagram.passes[..start])
+  expect shifted.fingerprint() == diagram.fingerprint()
+  expect Diagram(shifted.passes.reversed()).mirrored().fingerprint() == diagram.fingerprint()
+  expect Diagram.from_code("A< b> D< d> C< a> B< c>").fingerprint() != shifted.fingerprint()
+}
