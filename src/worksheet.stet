@@ -1,0 +1,46 @@
+// The page that the reader gets.
+import markup
+import vectors { vec2 }
+import ./paper { body_bottom, body_top, page_width }
+import ./picture { Picture }
+import ./puzzle { LoopCount, Recipe }
+
+const intro: List<Str> = [
+  "Each picture is one closed loop of cord. Where the cord has a gap, it passes underneath.",
+  "Without cutting, which loops would open into a plain circle, and which are truly knotted?",
+]
+
+table column_count(loops: LoopCount) -> Int {
+  2     => 1
+  3..=6 => 2
+  else  => 3
+}
+
+// This is given the pictures alone, so that it can't give an answer away.
+pub fn page(recipe: Recipe, pictures: [Picture]) -> Text {
+  require pictures.size == recipe.loops
+
+  columns = column_count(recipe.loops)
+  width = page_width / F64(columns)
+  height = (body_bottom - body_top) / F64(pictures.size.ceil_div(columns))
+  side = min(width - 30.0, height - 48.0)
+
+  // A small loop is enlarged only a little, so that all of the cords look about equally thick.
+  scales = pictures.map(picture => paper.fitting_scale(picture, side))
+  largest_scale = 1.25 * (scales.min() else panic("a page has at least two loops"))
+
+  var body = List<Html>()
+  for i, picture in pictures {
+    center =
+      vec2(width * (F64(i % columns) + 0.5), body_top + height * (F64(i / columns) + 0.5) - 16.0)
+    baseline = center.y + side / 2.0 + 22.0
+    body.push(
+      paper.figure(picture, center, min(scales[i], largest_scale), paper.plain_cords(picture))
+    )
+    body.push(paper.heading(center.x - 102.0, baseline, 16, "{i + 1}."))
+    body.push(paper.checkbox(center.x - 70.0, baseline, "knot"))
+    body.push(paper.checkbox(center.x - 10.0, baseline, "just a tangle"))
+  }
+
+  paper.page("Knot or Just a Tangle?", intro, recipe, body)
+}
