@@ -2,10 +2,11 @@
 import cli
 import io
 import system
+import ./key
 import ./puzzle { CrossingCount, LoopCount, Recipe }
 import ./worksheet
 
-// Saves a page of tangled loops in FOLDER as SVG, and prints the name of each file.
+// Saves a page of tangled loops and its answer key in FOLDER as SVG, and lists the files.
 data Options {
   folder: cli.File,
   seed: u64?,                     // make the same puzzle again (default: a new one)
@@ -26,7 +27,16 @@ fn file_name(recipe: Recipe, page: Str) -> Text {
 // The name and contents of each file.
 fn files_for(recipe: Recipe) -> List<(Text, Text)> {
   made = puzzle.make(recipe)
-  [(file_name(recipe, "puzzle"), worksheet.page(recipe, made.loops.map(it => it.picture)))]
+  var files = List<(Text, Text)>()
+  for i, page in key.pages(made) {
+    files.push((file_name(recipe, "key-{(i + 1).zero_pad(2)}"), page))
+  }
+
+  // This comes last, so that a run that's cut short leaves no puzzle without its key.
+  files.push(
+    (file_name(recipe, "puzzle"), worksheet.page(recipe, made.loops.map(it => it.picture)))
+  )
+  files
 }
 
 fn save(folder: Path, files: [(Text, Text)]) {

@@ -10,10 +10,12 @@ const small = "--loops 2 --crossings 7"
 test "it saves its pages in a new folder, and prints their names" with scenarios {
   with_tool(() => {
     expect run_command("a/b --seed 5 {small}")
-      == CommandResult { stdout: "a/b/knots-5-2x7-puzzle.svg\n" }
-    expect read_file("a/b/knots-5-2x7-puzzle.svg") is some(svg)
-      and svg.starts_with("<svg ")
-      and svg.contains("Seed 5, 2 loops, 7 crossings each")
+      == CommandResult { stdout: "a/b/knots-5-2x7-key-01.svg\na/b/knots-5-2x7-puzzle.svg\n" }
+    for page in ["key-01", "puzzle"] {
+      expect read_file("a/b/knots-5-2x7-{page}.svg") is some(svg)
+        and svg.starts_with("<svg ")
+        and svg.contains("Seed 5, 2 loops, 7 crossings each")
+    }
   })
 }
 
@@ -26,6 +28,28 @@ test "a seed that was chosen for the user makes the same files again" with scena
       expect read_file(path) is some(svg) and read_file(path.replace("first/", "again/")) == svg
     }
   })
+}
+
+test "other options in the same folder replace no page" with scenarios {
+  other =
+    each("--seed 6 {small}", "--seed 5 --loops 3 --crossings 7", "--seed 5 --loops 2 --crossings 8")
+  with_tool(() => {
+    first = run_command("out --seed 5 {small}").stdout
+    second = run_command("out {other}").stdout
+    expect second != "" and second.lines().all(path => not first.contains(path))
+  })
+}
+
+test "if a page of the key can't be saved, the puzzle isn't saved either" with scenarios {
+  scenarios.run(
+    main,
+    autostart: false,
+    files: [("out/knots-5-2x7-key-01.svg/in the way", "")],
+    () => {
+      expect run_command("out --seed 5 {small}").exit_code == 1
+      expect read_file("out/knots-5-2x7-puzzle.svg") is none
+    },
+  )
 }
 
 test "an option that's out of range is refused" with scenarios {

@@ -35,6 +35,16 @@ pub fn heading(x: F64, y: F64, size: Int, words: Str) -> Html {
   "<g font-weight='bold'>{text(x, y, size, words)}</g>"
 }
 
+pub fn centered(words: Html) -> Html { "<g text-anchor='middle'>{words}</g>" }
+
+pub fn rule(y: F64) -> Html {
+  "<line x2='{number(page_width)}' y1='{number(y)}' y2='{number(y)}' stroke='#b9b0a4'/>\n"
+}
+
+pub fn lowered(y: F64, shapes: [Html]) -> Html {
+  "<g transform='translate(0 {number(y)})'>\n{Html.join(shapes)}</g>\n"
+}
+
 pub fn checkbox(x: F64, y: F64, label: Str) -> Html {
   box: Html = "<rect x='{number(x)}' y='{number(y - 10.0)}' width='11' height='11' rx='2' fill='none' stroke='#2b2118'/>"
   Html.join([box, text(x + 16.0, y, 13, label)])
@@ -44,14 +54,20 @@ fn point_list(points: [Point]) -> Text {
   points.map(point => "{point.x.round()},{point.y.round()}").join(" ")
 }
 
+fn stroke(points: [Point], color: Str, width: F64) -> Html {
+  "<polyline points='{point_list(points)}' stroke='{color}' stroke-width='{number(width)}'/>\n"
+}
+
 // A piece of cord with a dark outline.
 pub fn cord(points: [Point], color: Str) -> Html {
-  listed = point_list(points)
-  """
-    <polyline points="{listed}" stroke="#2b2118" stroke-width="{number(cord_width)}"/>
-    <polyline points="{listed}" stroke="{color}" stroke-width="{number(0.66 * cord_width)}"/>
+  Html.join([stroke(points, "#2b2118", cord_width), dye(points, color)])
+}
 
-    """
+// Colors a piece of cord inside its outline.
+pub fn dye(points: [Point], color: Str) -> Html { stroke(points, color, 0.66 * cord_width) }
+
+pub fn patch(outline: [Point], color: Str) -> Html {
+  "<polygon points='{point_list(outline)}' fill='{color}'/>\n"
 }
 
 pub fn plain_cords(picture: Picture) -> List<Html> {

@@ -139,3 +139,11 @@ pub fn Picture.outline(self, face: Face) -> List<Point> {
     if side.is_left { edge } else { edge.reversed() }
   })
 }
+
+// The faces that the drawn line encloses. A walk around the outer one turns the other way.
+pub fn Picture.inner_faces(self) -> List<Face> {
+  @diagram.faces().filter(face => {
+    corners = @outline(face)
+    List.filled_by(corners.size, i => corners[(i + 1) % corners.size].cross(corners[i])).sum() > 0.0
+  })
+}
