@@ -10,14 +10,17 @@ import ./picture { Picture }
 import ./puzzle { Puzzle }
 
 // A band across the page, drawn with its top at 0.
-data Row { height: F64, shapes: List<Html> }
+type Row = List<Html>
 
 // The rows about one loop.
 data Section { title: Text, rows: List<Row> }
 
 const frames_per_row = 4
 const frame_width = page_width / F64(frames_per_row)
-const frame_side = frame_width - 18.0
+const frame_side = frame_width - 22.0
+
+// A page holds four rows and two titles.
+const row_height = 202.0
 const title_height = 30.0
 
 const moving_color = "#1f9d8a"
@@ -80,8 +83,8 @@ fn coloring_row(picture: Picture, knot: Knot, coloring: Coloring) -> Row {
     paper.cord(strand.points, ink(color))
   })
 
-  side = 220.0
-  center = vec2(side / 2.0 + 10.0, side / 2.0 + 6.0)
+  side = row_height - 14.0
+  center = vec2(frame_width / 2.0, side / 2.0 + 4.0)
   var shapes: List<Html> = [
     paper.figure(picture, center, paper.fitting_scale(picture, side), strands),
   ]
@@ -98,11 +101,11 @@ fn coloring_row(picture: Picture, knot: Knot, coloring: Coloring) -> Row {
   ]
   for i, line in lines {
     if not line.is_empty() {
-      shapes.push(paper.text(side + 44.0, 56.0 + 18.0 * F64(i), 13, line))
+      shapes.push(paper.text(side + 36.0, 44.0 + 18.0 * F64(i), 13, line))
     }
   }
 
-  Row { height: side + 22.0, shapes }
+  shapes
 }
 
 // One picture of an untangling, with the move that comes next.
@@ -119,7 +122,7 @@ fn untangling_rows(start: Picture, steps: [Step]) -> List<Row> {
   var rows = List<Row>()
   for i, frame in frames {
     column = i % frames_per_row
-    if column == 0 { rows.push(Row { height: frame_side + 36.0, shapes: [] }) }
+    if column == 0 { rows.push([]) }
 
     center = vec2(frame_width * (F64(column) + 0.5), frame_side / 2.0 + 4.0)
     scale = min(paper.fitting_scale(frame.picture, frame_side), largest_scale)
@@ -129,7 +132,7 @@ fn untangling_rows(start: Picture, steps: [Step]) -> List<Row> {
       "A plain circle!"
     }
 
-    edit shapes = rows[rows.size - 1].shapes
+    edit shapes = rows[rows.size - 1]
     shapes.push(paper.figure(frame.picture, center, scale, frame_shapes(frame)))
     shapes.push(paper.centered(paper.text(center.x, frame_side + 22.0, 13, caption)))
   }
@@ -158,7 +161,7 @@ fn paginate(sections: [Section]) -> List<List<Html>> {
   var done = List<List<Html>>(), page = List<Html>(), y = body_top
   for section in sections {
     for i, row in section.rows {
-      needed = row.height + if i == 0 { title_height } else { 0.0 }
+      needed = row_height + if i == 0 { title_height } else { 0.0 }
       if y + needed > body_bottom {
         done.push(replace(edit page, []))
         y = body_top
@@ -170,8 +173,8 @@ fn paginate(sections: [Section]) -> List<List<Html>> {
         y += title_height
       }
 
-      page.push(paper.lowered(y, row.shapes))
-      y += row.height
+      page.push(paper.lowered(y, row))
+      y += row_height
     }
   }
 

@@ -1,5 +1,5 @@
 fn section_of(title: Str, row_count: Size) -> Section {
-  Section { title, rows: List.filled(row_count, Row { height: 200.0, shapes: [] }) }
+  Section { title, rows: List.filled(row_count, List<Html>()) }
 }
 
 test "a long section runs on to the next page, under its title again" {
