@@ -1,5 +1,9 @@
 // These tests run the real main on a simulated machine.
 import server/scenarios { CommandResult, read_file, run_command }
+import ./geometry
+import ./jones { jones, polynomial }
+import ./moves { Move }
+import ./reader { Figure, figures }
 
 fn with_tool(scene: fn()) {
   scenarios.run(main, autostart: false, files: [("taken", "a file")], scene)
@@ -66,5 +70,86 @@ test "a folder that can't be made is reported" with scenarios {
     result = run_command("taken {small}")
     expect result.exit_code == 1 and result.stdout == ""
     expect result.stderr.starts_with("knots: \"taken\": ")
+  })
+}
+
+fn check_coloring(figure: Figure) {
+  expect Set.of(figure.strands.map(strand => strand.color)).size > 1
+  for gap in figure.gaps() {
+    expect Set.of([gap.before, gap.after, gap.over].map(i => figure.strands[i].color)).size != 2
+  }
+}
+
+table first_word(move: Move) -> Str {
+  :untwist(_)       => "Untwist"
+  :pull_apart(_, _) => "Pull"
+  :slide(_, _, _)   => "Slide"
+}
+
+// The move that the caption names, made with the marked cord, has to give the next picture.
+fn check_step(number: Int, figure: Figure, next: Figure) {
+  (diagram, marked_edge) = figure.reading()
+  expect moves.available(diagram).any(move => {
+    move.edges()[0] == marked_edge
+      and figure.texts_after[0].starts_with("{number}. {first_word(move)} ")
+      and moves.apply(diagram, move).fingerprint() == next.reading().0.fingerprint()
+  })
+
+  // The patch runs along the marked cord, and no cord lies within it.
+  expect figure.patch.has(figure.marked[figure.marked.size / 2])
+  for point in figure.strands.flat_map(strand => strand.points) {
+    is_on_rim = figure.patch.any(corner => geometry.distance(corner, point) < 40.0)
+    expect is_on_rim or not figure.is_shaded(point)
+  }
+}
+
+fn check_printed_pages(loops: Int, crossings: Int, files: [Text]) {
+  puzzle_figures = figures(files[files.size - 1])
+  key_figures = files[..files.size - 1].flat_map(svg => figures(svg))
+  expect puzzle_figures.size == loops
+  expect (puzzle_figures + key_figures).all(figure => not figure.has_solid_crossing())
+
+  var at = 0, knots = List<Text>(), tangles = List<Text>()
+  for i, asked in puzzle_figures {
+    expect asked.texts_after[0] == "{i + 1}." and asked.gaps().size == crossings
+    expect asked.strands.all(strand => strand.color == puzzle_figures[0].strands[0].color)
+
+    first = key_figures[at]
+    expect first.strands.map(it => it.points) == asked.strands.map(it => it.points)
+    is_knotted = first.texts_before.has("Loop {i + 1} is a knot")
+    if crossings <= 10 {
+      expect is_knotted == (jones(asked.reading().0.passes) != polynomial(0, [1]))
+    }
+
+    if is_knotted {
+      knots.push("{i + 1}")
+      check_coloring(first)
+    } else {
+      tangles.push("{i + 1}")
+      expect first.texts_before.has("Loop {i + 1} is just a tangle")
+      start = at
+      while not key_figures[at].gaps().is_empty() {
+        check_step(at - start + 1, key_figures[at], key_figures[at + 1])
+        at += 1
+      }
+    }
+
+    at += 1
+  }
+
+  expect at == key_figures.size
+  expect files[0].contains(">Knotted: {knots.join(", ")}. Just tangled: {tangles.join(", ")}.<")
+}
+
+test "someone who reads only the printed pages finds every answer right" with scenarios {
+  set_time_limit(120s)
+  (seed, loops, crossings) = each((1, 6, 10), (2, 5, 7), (3, 3, 13), (4, 2, 20))
+  with_tool(() => {
+    paths = run_command("out --seed {seed} --loops {loops} --crossings {crossings}").stdout.lines()
+    check_printed_pages(
+      loops,
+      crossings,
+      paths.map(path => read_file(path) else panic("not saved")),
+    )
   })
 }

@@ -1,0 +1,132 @@
+// Reads a saved page as a person would: from its ink alone, by following each cord across its gaps.
+import html
+import vectors { vec2 }
+import ./diagram { Diagram, Pass }
+import ./geometry { Point, Segment, distance }
+
+pub data Stroke { points: List<Point>, color: Text }
+
+pub data Figure {
+  strands: List<Stroke> = [],
+  marked: List<Point> = [],  // a piece of cord that's dyed over a strand
+  patch: List<Point> = [],
+  texts_before: List<Text>,      // since the last figure
+  texts_after: List<Text> = [],  // until the next
+}
+
+fn points_of(tag: html.Tag) -> List<Point> {
+  (tag.get("points") else panic("no points")).words().map(word => {
+    [x, y] = word.split(',').filter_map(it => it.to_float()) else panic("a bad point")
+    vec2(x, y)
+  })
+}
+
+pub fn figures(svg: Str) -> List<Figure> {
+  var found = List<Figure>(), texts = List<Text>(), follows_outline = false
+  for token in html.tokens(svg) {
+    if token is :text(words) and not words.is_blank() {
+      texts.push(words)
+      if found.size > 0 { found[found.size - 1].texts_after.push(words) }
+    }
+
+    :start(tag) = token else continue
+    if tag.get("class") == "figure" { found.push(Figure { texts_before: replace(edit texts, []) }) }
+    if tag.name == "polygon" { found[found.size - 1].patch = points_of(tag) }
+    if tag.name != "polyline" { continue }
+
+    color = tag.get("stroke") else panic("no color")
+    edit figure = found[found.size - 1]
+    is_outline = tag.get("stroke-width") == "40.0"
+    if follows_outline {
+      figure.strands.push(Stroke { points: points_of(tag), color })
+    } else if not is_outline {
+      figure.marked = points_of(tag)
+    }
+
+    follows_outline = is_outline
+  }
+
+  found
+}
+
+// A gap between the end of one strand and the start of the next, and the cord that runs through it.
+pub data Gap { before: Size, after: Size, over: Size, over_place: F64, over_heads_left: Bool }
+
+pub fn Figure.gaps(self) -> List<Gap> {
+  if @strands is [only] and only.points.first() == only.points.last() { return [] }
+
+  List.filled_by(@strands.size, before => {
+    after = (before + 1) % @strands.size
+    ending = @strands[before].points
+    bridge = Segment { from: ending[ending.size - 1], to: @strands[after].points[0] }
+
+    var through = List<Gap>()
+    for over, strand in @strands {
+      for i in 1..strand.points.size {
+        piece = Segment { from: strand.points[i - 1], to: strand.points[i] }
+        (on_bridge, on_piece) = bridge.meeting(piece) else continue
+        if on_bridge == 0.0 { continue }
+        over_heads_left = bridge.vector().cross(piece.vector()) < 0.0
+        through.push(Gap { before, after, over, over_place: F64(i) + on_piece, over_heads_left })
+      }
+    }
+
+    [gap] = through else panic("{through.size} cords run through a gap")
+
+    // The cord is 40 wide, and there's blank paper on each side of the one on top.
+    expect distance(bridge.from, bridge.to) < 180.0
+    for point in @strands[gap.over].points {
+      is_own_end = point == bridge.from or point == bridge.to
+      if gap.over == before or gap.over == after or is_own_end { continue }
+      expect distance(point, bridge.from) > 46.0 and distance(point, bridge.to) > 46.0
+    }
+
+    gap
+  })
+}
+
+// Whether any ink crosses other ink, which would be a crossing with no gap.
+pub fn Figure.has_solid_crossing(self) -> Bool {
+  pieces = @strands.flat_map(strand => List.filled_by(strand.points.size - 1, i => {
+    Segment { from: strand.points[i], to: strand.points[i + 1] }
+  }))
+
+  for i, piece in pieces {
+    if pieces[..i].any(other => piece.meeting(other) is not none) { return true }
+  }
+
+  false
+}
+
+// The diagram that's drawn, and the edge on which the middle of the marked piece lies.
+pub fn Figure.reading(self) -> (Diagram, Size?) {
+  gaps = @gaps()
+  middle = @marked.get(@marked.size / 2)
+  var passes = List<Pass>(), marked_edge: Int? = none
+  for number, gap in gaps {
+    overhead = gaps.filter(it => it.over == number).sorted_by(it => it.over_place)
+    if middle is some(point) and @strands[number].points.find(point) is some(i) {
+      marked_edge = passes.size + overhead.count(it => it.over_place < F64(i + 1)) - 1
+    }
+
+    for it in overhead {
+      passes.push(Pass {
+        crossing: it.before,
+        is_over: true,
+        other_heads_left: not it.over_heads_left,
+      })
+    }
+
+    passes.push(Pass { crossing: number, is_over: false, other_heads_left: gap.over_heads_left })
+  }
+
+  (Diagram(passes), marked_edge.map(edge => Size(edge.floor_mod(passes.size))))
+}
+
+// Whether a point is inside the shaded patch.
+pub fn Figure.is_shaded(self, point: Point) -> Bool {
+  ray = Segment { from: point, to: point + vec2(100_000.0, 0.37) }
+  sides =
+    List.filled_by(@patch.size, i => Segment { from: @patch[i], to: @patch[(i + 1) % @patch.size] })
+  sides.count(side => ray.meeting(side) is not none) % 2 == 1
+}
