@@ -110,6 +110,8 @@ pub fn Diagram.mirrored(self) -> Diagram {
 
 // Numbers the crossings from 0, in the order that the cord first meets them.
 pub fn Diagram.renumbered(self) -> Diagram {
+  claim result.passes.size == @passes.size
+
   var numbers = Map<Size, Size>(), passes = List<Pass>()
   for pass in @passes {
     unused = numbers.size

@@ -14,6 +14,8 @@ const rounds = 50
 
 // Returns none if the cord didn't settle into a picture that's easy to read.
 pub fn draw(tangle: Tangle) -> Picture? {
+  claim if result is some(picture) { picture.diagram == tangle.diagram }
+
   if tangle.diagram.passes.is_empty() { return circle() }
   Picture.of(tangle.diagram, turned_to_fit_square(smoothed(settled(tangle))))
 }

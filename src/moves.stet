@@ -83,6 +83,7 @@ fn is_stack(diagram: Diagram, top: Size, middle: Size, bottom: Size) -> Bool {
 // The diagram after a legal move. The crossings that are left keep their numbers.
 pub fn apply(diagram: Diagram, move: Move) -> Diagram {
   require has_pattern(diagram, move)
+  claim result.passes.size <= diagram.passes.size
 
   match move {
     :untwist(edge) | :pull_apart(edge, _) => {

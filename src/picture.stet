@@ -33,6 +33,8 @@ pub type Picture {
 // Takes the points of a closed line that starts on the diagram's last edge. Returns none if it
 // doesn't show that diagram, or would be hard to read.
 pub fn Picture.of(diagram: Diagram, points: [Point]) -> Picture? {
+  claim if result is some(picture) { picture.diagram == diagram }
+
   // Whole coordinates are what's printed, so they're what's checked.
   var whole = points.map(point => point.map(F64.round))
   whole.push(whole[0])

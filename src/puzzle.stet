@@ -18,7 +18,7 @@ pub data Recipe { seed: u64, loops: LoopCount, crossings: CrossingCount }
 
 pub type Puzzle { pub readonly recipe: Recipe, pub readonly loops: List<Loop> }
   claim @loops.size == @recipe.loops
-  claim every each in @loops { each.picture.diagram.passes.size == 2 * @recipe.crossings }
+  claim every each in @loops { each.picture.diagram.crossing_count() == @recipe.crossings }
 
 // No recipe is known to end this way. It's here so that none can run forever.
 pub data GaveUp {}
@@ -28,7 +28,10 @@ const max_attempts = 1000
 pub fn make(recipe: Recipe) -> Puzzle {
   var rng = random.new(recipe.seed), loops = List<Loop>()
   look = choose_look(recipe.crossings, edit rng)
-  for is_knotted in choose_answers(recipe.loops, edit rng) {
+  for done, is_knotted in choose_answers(recipe.loops, edit rng) {
+    invariant loops.size == done
+    invariant every each in loops { each.picture.diagram.crossing_count() == recipe.crossings }
+
     loops.push(new_loop(is_knotted, look, loops, edit rng))
   }
 
@@ -58,6 +61,8 @@ fn choose_answers(count: LoopCount, edit rng: Rng) -> List<Bool> {
 
 // Scrambles until it has a loop that's unlike the others, and can be both answered and drawn.
 fn new_loop(is_knotted: Bool, look: Look, others: [Loop], edit rng: Rng) -> Loop {
+  claim if succeeds { result.picture.diagram.crossing_count() == look.crossings }
+
   taken = others.map(other => other.picture.diagram.fingerprint())
   for _ in 0..max_attempts {
     knot: Knot? = if is_knotted { choose_knot(look.crossings, edit rng) } else { none }
@@ -84,11 +89,15 @@ fn starting_diagram(knot: Knot?, edit rng: Rng) -> Diagram {
 }
 
 fn knotted_loop(tangle: Tangle, knot: Knot) -> Loop? {
+  claim if result is some(made) { made.picture.diagram == tangle.diagram }
+
   colors = coloring.find(tangle.diagram) else panic("scrambling keeps a knot colorable")
   Loop(try layout.draw(tangle), :knotted(knot, colors))
 }
 
 fn plain_loop(start: Tangle) -> Loop? {
+  claim if result is some(made) { made.picture.diagram == start.diagram }
+
   solution = try untangle(start)
   picture = try layout.draw(start)
 

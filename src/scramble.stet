@@ -46,10 +46,13 @@ fn distance(diagram: Diagram, goal: Look) -> Int {
 // Returns none if the look wasn't reached in time. Some looks can't be reached from some knots.
 pub fn scramble(start: Diagram, goal: Look, edit rng: Rng) -> Diagram? {
   require start.crossing_count() <= goal.crossings
+  claim if result is some(scrambled) { scrambled.crossing_count() == goal.crossings }
 
   var diagram = grown(start, goal.crossings, edit rng)
   var error = distance(diagram, goal)
   for _ in 0..60 * goal.crossings {
+    invariant diagram.crossing_count() == goal.crossings
+
     if error == 0 { return diagram.renumbered() }
 
     candidate = grown(stirred(diagram, edit rng), goal.crossings, edit rng)
@@ -67,6 +70,8 @@ pub fn scramble(start: Diagram, goal: Look, edit rng: Rng) -> Diagram? {
 
 // Makes a few legal moves, which may remove crossings.
 fn stirred(start: Diagram, edit rng: Rng) -> Diagram {
+  claim result.crossing_count() <= start.crossing_count()
+
   var diagram = start
   for _ in 0..rng.between(1, 3) {
     if rng.choice(moves.available(diagram)) is some(move) { diagram = moves.apply(diagram, move) }
@@ -77,8 +82,12 @@ fn stirred(start: Diagram, edit rng: Rng) -> Diagram {
 
 // Adds twists and overlaps until there are this many crossings, with a slide after each.
 fn grown(start: Diagram, crossings: Size, edit rng: Rng) -> Diagram {
+  claim result.crossing_count() == max(start.crossing_count(), crossings)
+
   var diagram = start
   while diagram.crossing_count() < crossings {
+    invariant diagram.crossing_count() <= max(start.crossing_count(), crossings)
+
     has_room = crossings - diagram.crossing_count() >= 2
     wide_faces = diagram.faces().filter(face => face.size >= 2)
     if has_room and rng.chance(0.8) and rng.choice(wide_faces) is some(face) {
@@ -102,6 +111,8 @@ fn unused_number(diagram: Diagram) -> Size {
 
 // Puts a curl just before a pass.
 fn twisted(diagram: Diagram, at: Size, is_over: Bool, turns_left: Bool) -> Diagram {
+  claim result.passes.size == diagram.passes.size + 2
+
   first = Pass { crossing: unused_number(diagram), is_over, other_heads_left: not turns_left }
   var passes = copy diagram.passes
   passes.insert(at, first.opposite())
@@ -111,6 +122,8 @@ fn twisted(diagram: Diagram, at: Size, is_over: Bool, turns_left: Bool) -> Diagr
 
 // Pushes one side of a face across that face and over another of its sides.
 fn overlapped(diagram: Diagram, top: Side, bottom: Side) -> Diagram {
+  claim diagram.passes.size <= result.passes.size <= diagram.passes.size + 4
+
   // A walk around the face meets these in this order on top, and in the other order underneath.
   number = unused_number(diagram)
   out = Pass { crossing: number, is_over: true, other_heads_left: top.is_left == bottom.is_left }
@@ -118,6 +131,9 @@ fn overlapped(diagram: Diagram, top: Side, bottom: Side) -> Diagram {
 
   var passes = List<Pass>()
   for edge, pass in diagram.passes {
+    invariant passes.size
+      == edge + (if edge > top.edge { 2 } else { 0 }) + (if edge > bottom.edge { 2 } else { 0 })
+
     passes.push(pass)
     if edge == top.edge { passes.extend(along_cord(top, out, back)) }
     if edge == bottom.edge {
