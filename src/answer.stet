@@ -17,6 +17,14 @@ pub fn Loop.new(take picture: Picture, take answer: Answer) -> Loop {
   Loop { picture, answer }
 }
 
+// Nobody can refute the key with evidence for the other answer.
+pub proof fn no_loop_has_both_answers(solved: Loop, colors: Coloring, untangling: [Move]) {
+  claim match solved.answer {
+    :unknotted(_) => not shows_knotted(solved.picture.diagram, colors)
+    :knotted(_, _) => not moves.untangles(solved.picture.diagram, untangling)
+  }
+}
+
 fn is_justified(picture: Picture, answer: Answer) -> Bool {
   match answer {
     :unknotted(steps) =>

@@ -1,6 +1,9 @@
 // The three Reidemeister moves, and the check that a list of them untangles a loop. Every
 // "unknotted" in a key rests on this check, and not on the search that found the moves.
-import ./diagram { Diagram, Face }
+part invariance
+
+import ./coloring { Color, Coloring, CrossingColors, shows_knotted, third }
+import ./diagram { Diagram, Face, Pass }
 
 // A move names the edges around the face that it acts on.
 pub type Move =
@@ -84,6 +87,7 @@ fn is_stack(diagram: Diagram, top: Size, middle: Size, bottom: Size) -> Bool {
 pub fn apply(diagram: Diagram, move: Move) -> Diagram {
   require has_pattern(diagram, move)
   claim result.passes.size <= diagram.passes.size
+  claim is_result(diagram, move, result)
 
   match move {
     :untwist(edge) | :pull_apart(edge, _) => {
@@ -103,10 +107,19 @@ pub fn apply(diagram: Diagram, move: Move) -> Diagram {
 
 // Whether each move is legal in its turn, and the last leaves a plain circle.
 pub fn untangles(start: Diagram, moves: [Move]) -> Bool {
+  // No loop passes both this check and the check of a coloring.
+  claim every coloring: Coloring { not (result and shows_knotted(start, coloring)) } by {
+    shown_is_colorable(start, coloring)
+  }
+
   var diagram = start
   for move in moves {
+    invariant if is_colorable(start) { is_colorable(diagram) }
+
     if not is_legal(diagram, move) { return false }
-    diagram = apply(diagram, move)
+    after = apply(diagram, move)
+    proof moving_keeps_colors(diagram, move, after)
+    diagram = after
   }
 
   diagram.passes.is_empty()
