@@ -65,8 +65,6 @@ proof fn witnessed(diagram: Diagram, coloring: Coloring) {
 
 proof fn shown_is_colorable(diagram: Diagram, coloring: Coloring) {
   claim if shows_knotted(diagram, coloring) { is_colorable(diagram) }
-
-  if shows_knotted(diagram, coloring) { witnessed(diagram, coloring) }
 }
 
 spec fn without(passes: [Pass], a: Int, b: Int) -> [Pass] {
@@ -86,11 +84,6 @@ proof fn still_leads(coloring: Coloring, from: Color, passes: [Pass], to: Color,
   if passes.last() is some(last) {
     rest = passes[..passes.size - 1]
     still_leads(coloring, from, rest, entering(coloring, last), a, b)
-    if last.crossing == a or last.crossing == b {
-      prove without(passes, a, b) == without(rest, a, b)
-    } else {
-      prove without(passes, a, b) == without(rest, a, b) + [last]
-    }
   }
 }
 
@@ -103,7 +96,6 @@ proof fn still_ring(passes: [Pass], coloring: Coloring, a: Size, b: Size) {
   claim is_ring(without(passes, a, b), coloring)
 
   color = entering(coloring, passes[0])
-  prove leads(coloring, color, passes, color)
   still_leads(coloring, color, passes, color, a, b)
 }
 
@@ -124,11 +116,8 @@ proof fn untwisting_keeps_colors(before: Diagram, after: Diagram, edge: Size, co
     == without(before.passes, before.passes[edge].crossing, before.passes[edge].crossing)
   claim is_colorable(after)
 
-  (first, second) = (before.passes[edge], before.passes[before.next(edge)])
-  prove before.passes.has(first.opposite())
-  prove before.passes.size >= 2
-  prove first.is_over != second.is_over
-  prove leaving(coloring, first) == entering(coloring, second)
+  // The cord on top is also one of the two underneath, so the third has its color too.
+  first = before.passes[edge]
   prove coloring[first.crossing].under_in == coloring[first.crossing].under_out
   still_ring(before.passes, coloring, first.crossing, first.crossing)
   witnessed(after, coloring)
@@ -150,14 +139,10 @@ proof fn pulling_keeps_colors(
 
   passes = before.passes
   (first, second) = (passes[bottom], passes[before.next(bottom)])
-  prove passes.has(first.opposite())
-  prove first.crossing != second.crossing
   over = coloring[first.crossing].over
   under = coloring[first.crossing].under_in
   prove leaving(coloring, passes[top]) == entering(coloring, passes[before.next(top)])
   prove leaving(coloring, first) == entering(coloring, second)
-  prove coloring[second.crossing].over == over
-  prove coloring[second.crossing].under_out == under
 
   through = CrossingColors { over, under_in: under, under_out: under }
   flat = coloring.with_item_at(first.crossing, through).with_item_at(second.crossing, through)
@@ -167,18 +152,17 @@ proof fn pulling_keeps_colors(
       and (i == bottom or leaving(flat, passes[i]) == leaving(coloring, passes[i]))
   }
 
-  prove is_ring(passes, flat)
   still_ring(passes, flat, a, b)
   prove keeps_the_rule(after.passes, flat)
 
+  // If what's left had one color, the two cords would share it, and so would the whole loop before.
   if not changes_color(after.passes, flat) {
-    prove every pass in passes { is_steady(flat, pass) }
     one_color(passes, flat, top)
-    one_color(passes, flat, bottom)
     prove over == under
     prove not changes_color(passes, coloring)
   }
 
+  // So the flattened coloring serves for what's left.
   witnessed(after, flat)
 }
 

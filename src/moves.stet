@@ -114,6 +114,7 @@ pub fn untangles(start: Diagram, moves: [Move]) -> Bool {
 
   var diagram = start
   for move in moves {
+    // A coloring would survive to the end, where there's no crossing for the color to change at.
     invariant if is_colorable(start) { is_colorable(diagram) }
 
     if not is_legal(diagram, move) { return false }

@@ -28,10 +28,7 @@ const max_attempts = 1000
 pub fn make(recipe: Recipe) -> Puzzle {
   var rng = random.new(recipe.seed), loops = List<Loop>()
   look = choose_look(recipe.crossings, edit rng)
-  for done, is_knotted in choose_answers(recipe.loops, edit rng) {
-    invariant loops.size == done
-    invariant every each in loops { each.picture.diagram.crossing_count() == recipe.crossings }
-
+  for is_knotted in choose_answers(recipe.loops, edit rng) {
     loops.push(new_loop(is_knotted, look, loops, edit rng))
   }
 

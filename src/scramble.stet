@@ -51,8 +51,6 @@ pub fn scramble(start: Diagram, goal: Look, edit rng: Rng) -> Diagram? {
   var diagram = grown(start, goal.crossings, edit rng)
   var error = distance(diagram, goal)
   for _ in 0..60 * goal.crossings {
-    invariant diagram.crossing_count() == goal.crossings
-
     if error == 0 { return diagram.renumbered() }
 
     candidate = grown(stirred(diagram, edit rng), goal.crossings, edit rng)
@@ -86,8 +84,6 @@ fn grown(start: Diagram, crossings: Size, edit rng: Rng) -> Diagram {
 
   var diagram = start
   while diagram.crossing_count() < crossings {
-    invariant diagram.crossing_count() <= max(start.crossing_count(), crossings)
-
     has_room = crossings - diagram.crossing_count() >= 2
     wide_faces = diagram.faces().filter(face => face.size >= 2)
     if has_room and rng.chance(0.8) and rng.choice(wide_faces) is some(face) {
