@@ -16,3 +16,15 @@
    crossing.
 5. All the loops on a page have the same number of crossings, so messiness gives nothing away.
 6. The key that I print belongs to the puzzle that I print.
+
+## Other rules
+- About a third to two thirds of a page's loops are knots, and there's always one of each kind.
+- The loops on a page also change between over and under equally often, and none has a part that
+  hangs by two cords, other than a curl.
+- With 7 or 8 crossings, every knot is a trefoil. A knot may be either of its mirror images.
+- An untangling never adds a crossing, and never swings a cord around the outside of the picture.
+  It needn't be the shortest. A plain loop that would need more than that isn't used.
+- A file's name and each page's footer give the seed and both counts. Running the same options again
+  replaces those files with the same pages, and no other file is touched.
+- The key is saved before the puzzle, so a run that fails leaves no new puzzle without its key.
+- The exit code is 2 for a wrong option, and 1 if the pages couldn't be made or saved.
