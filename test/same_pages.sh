@@ -1,0 +1,51 @@
+#!/bin/sh
+# A key may be printed long after its puzzle, by a later build. So each recipe below has to go on
+# giving what it gave when it was recorded. The table has every count of loops and of crossings, and
+# its columns are the seed, those two counts, LOOPS and PAGES.
+#
+# LOOPS is a checksum of the line of each cord on the puzzle page, and of the answers. Never update
+# it: if it changes, a puzzle that's already printed gets the key of another. A change that needs
+# other loops has to give their pages another name and footer.
+#
+# PAGES is a checksum of every saved byte. Update it when you mean to change how the pages look.
+set -e
+export LC_ALL=C
+
+checksum() { cksum | cut -d ' ' -f 1; }
+
+status=0
+while read -r seed loops crossings old_loops old_pages; do
+  folder="$seed-$loops-$crossings"
+  "$PROGRAM" "$folder" --seed "$seed" --loops "$loops" --crossings "$crossings" > /dev/null
+
+  new_loops=$({
+    grep -o "points='[^']*'" "$folder"/*-puzzle.svg
+    grep -o 'Knotted: [^<]*' "$folder"/*-key-01.svg
+  } | checksum)
+  new_pages=$(cat "$folder"/*.svg | checksum)
+
+  if [ "$new_loops" != "$old_loops" ]; then
+    echo "$folder: this recipe now gives OTHER LOOPS, so old puzzles would get wrong keys"
+    status=1
+  elif [ "$new_pages" != "$old_pages" ]; then
+    echo "$folder: the loops are the same, but PAGES is now $new_pages"
+    status=1
+  fi
+done <<'TABLE'
+0      12  7 3863705484  399149538
+7      12  8 2316978230 1178540775
+2      11  9 2866281128 1140135908
+1       6 10  181674228 2424047481
+999999  6 10  183263130 2788207157
+3      10 11 2985853662 1479308660
+4       9 12 4132435767 1797771745
+5       8 13 2141840723 1038989840
+6       7 14 1458156979 3316572808
+8       6 15 1853913547 3530497571
+9       5 16  148838902 1343867826
+10      4 17 1044980877 3343213429
+11      3 18 1631340679  415773990
+12      2 19 2945469354 2632563397
+14     12 20 2861689431 2140376888
+18446744073709551615  2 10 2732340260  699787581
+TABLE
