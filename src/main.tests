@@ -3,7 +3,8 @@ import server/scenarios { CommandResult, read_file, run_command }
 import ./geometry
 import ./jones { jones, polynomial }
 import ./moves { Move }
-import ./reader { Figure, figures }
+import ./reader { Figure }
+import ./sheet { Sheet, read_sheet }
 
 fn with_tool(scene: fn()) {
   scenarios.run(main, autostart: false, files: [("taken", "a file")], scene)
@@ -87,11 +88,11 @@ table first_word(move: Move) -> Str {
 }
 
 // The move that the caption names, made with the marked cord, has to give the next picture.
-fn check_step(number: Int, figure: Figure, next: Figure) {
+fn check_step(number: Int, caption: Str, figure: Figure, next: Figure) {
   (diagram, marked_edge) = figure.reading()
   expect moves.available(diagram).any(move => {
     move.edges()[0] == marked_edge
-      and figure.texts_after[0].starts_with("{number}. {first_word(move)} ")
+      and caption.starts_with("{number}. {first_word(move)} ")
       and moves.apply(diagram, move).fingerprint() == next.reading().0.fingerprint()
   })
 
@@ -103,33 +104,49 @@ fn check_step(number: Int, figure: Figure, next: Figure) {
   }
 }
 
+// A figure in the key, with the words that are printed around it.
+data Panel { heading: Text, figure: Figure, caption: Text }
+
+fn panels(page: Sheet) -> List<Panel> {
+  page.figures.map(figure => Panel {
+    heading: page.heading_over(figure),
+    figure,
+    caption: page.words_under(figure).join(" "),
+  })
+}
+
 fn check_printed_pages(loops: Int, crossings: Int, files: [Text]) {
-  puzzle_figures = figures(files[files.size - 1])
-  key_figures = files[..files.size - 1].flat_map(svg => figures(svg))
-  expect puzzle_figures.size == loops
-  expect (puzzle_figures + key_figures).all(figure => not figure.has_solid_crossing())
+  pages = files.map(svg => read_sheet(svg))
+  for page in pages {
+    page.check_layout()
+    expect page.figures.all(figure => not figure.has_solid_crossing())
+  }
+
+  (puzzle_page, key_pages) = (pages[pages.size - 1], pages[..pages.size - 1])
+  shown = key_pages.flat_map(page => panels(page))
+  expect puzzle_page.figures.size == loops
 
   var at = 0, knots = List<Text>(), tangles = List<Text>()
-  for i, asked in puzzle_figures {
-    expect asked.texts_after[0] == "{i + 1}." and asked.gaps().size == crossings
-    expect asked.strands.all(strand => strand.color == puzzle_figures[0].strands[0].color)
+  for i, asked in puzzle_page.figures {
+    expect puzzle_page.words_under(asked)[0] == "{i + 1}." and asked.gaps().size == crossings
+    expect asked.strands.all(strand => strand.color == puzzle_page.figures[0].strands[0].color)
 
-    first = key_figures[at]
-    expect first.strands.map(it => it.points) == asked.strands.map(it => it.points)
-    is_knotted = first.texts_before.has("Loop {i + 1} is a knot")
+    first = shown[at]
+    expect first.figure.strands.map(it => it.points) == asked.strands.map(it => it.points)
+    is_knotted = first.heading == "Loop {i + 1} is a knot"
     if crossings <= 10 {
       expect is_knotted == (jones(asked.reading().0.passes) != polynomial(0, [1]))
     }
 
     if is_knotted {
       knots.push("{i + 1}")
-      check_coloring(first)
+      check_coloring(first.figure)
     } else {
       tangles.push("{i + 1}")
-      expect first.texts_before.has("Loop {i + 1} is just a tangle")
+      expect first.heading == "Loop {i + 1} is just a tangle"
       start = at
-      while not key_figures[at].gaps().is_empty() {
-        check_step(at - start + 1, key_figures[at], key_figures[at + 1])
+      while not shown[at].figure.gaps().is_empty() {
+        check_step(at - start + 1, shown[at].caption, shown[at].figure, shown[at + 1].figure)
         at += 1
       }
     }
@@ -137,7 +154,7 @@ fn check_printed_pages(loops: Int, crossings: Int, files: [Text]) {
     at += 1
   }
 
-  expect at == key_figures.size
+  expect at == shown.size
   expect files[0].contains(">Knotted: {knots.join(", ")}. Just tangled: {tangles.join(", ")}.<")
 }
 

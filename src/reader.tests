@@ -1,52 +1,18 @@
-// Reads a saved page as a person would: from its ink alone, by following each cord across its gaps.
-import html
+// Reads a figure as a person would: from its ink alone, by following each cord across its gaps.
 import vectors { vec2 }
 import ./diagram { Diagram, Pass }
 import ./geometry { Point, Segment, distance }
 
 pub data Stroke { points: List<Point>, color: Text }
 
+// Its points and its cord's width are in the figure's own units.
 pub data Figure {
+  origin: Point,  // on the page, in millimeters
+  scale: F64,     // millimeters to a unit
+  cord_width: F64 = 0.0,
   strands: List<Stroke> = [],
   marked: List<Point> = [],  // a piece of cord that's dyed over a strand
   patch: List<Point> = [],
-  texts_before: List<Text>,      // since the last figure
-  texts_after: List<Text> = [],  // until the next
-}
-
-fn points_of(tag: html.Tag) -> List<Point> {
-  (tag.get("points") else panic("no points")).words().map(word => {
-    [x, y] = word.split(',').filter_map(it => it.to_float()) else panic("a bad point")
-    vec2(x, y)
-  })
-}
-
-pub fn figures(svg: Str) -> List<Figure> {
-  var found = List<Figure>(), texts = List<Text>(), follows_outline = false
-  for token in html.tokens(svg) {
-    if token is :text(words) and not words.is_blank() {
-      texts.push(words)
-      if found.size > 0 { found[found.size - 1].texts_after.push(words) }
-    }
-
-    :start(tag) = token else continue
-    if tag.get("class") == "figure" { found.push(Figure { texts_before: replace(edit texts, []) }) }
-    if tag.name == "polygon" { found[found.size - 1].patch = points_of(tag) }
-    if tag.name != "polyline" { continue }
-
-    color = tag.get("stroke") else panic("no color")
-    edit figure = found[found.size - 1]
-    is_outline = tag.get("stroke-width") == "40.0"
-    if follows_outline {
-      figure.strands.push(Stroke { points: points_of(tag), color })
-    } else if not is_outline {
-      figure.marked = points_of(tag)
-    }
-
-    follows_outline = is_outline
-  }
-
-  found
 }
 
 // A gap between the end of one strand and the start of the next, and the cord that runs through it.
