@@ -15,6 +15,24 @@ pub fn polynomial(lowest_power: Int, coefficients: [Int]) -> Polynomial {
   terms
 }
 
+// From the standard knot tables, for one of each knot's two mirror images.
+fn published() -> List<(Text, Polynomial)> {
+  [
+    ("plain circle", polynomial(0, [1])),
+    ("trefoil", polynomial(1, [1, 0, 1, -1])),
+    ("granny knot", polynomial(2, [1, 0, 2, -2, 1, -2, 1])),
+    ("square knot", polynomial(-3, [-1, 1, -1, 3, -1, 1, -1])),
+    ("stevedore knot", polynomial(-4, [1, -1, 1, -2, 2, -1, 1])),
+  ]
+}
+
+// What the tables call a loop or its mirror image, whose polynomial has the opposite powers.
+pub fn knot_name(passes: [Pass]) -> Text? {
+  found = jones(passes)
+  mirrored = Map.of_pairs(found.map((power, coefficient) => (-power, coefficient)))
+  published().first_where(((_, known)) => known == found or known == mirrored)?.0
+}
+
 // Kauffman's sum over both ways of cutting each crossing open.
 pub fn jones(passes: [Pass]) -> Polynomial {
   if passes.is_empty() { return polynomial(0, [1]) }

@@ -74,6 +74,11 @@ pub fn Sheet.words_under(self, figure: Figure) -> List<Text> {
   @labels_under(figure).map(label => label.words)
 }
 
+pub fn Sheet.words_beside(self, figure: Figure) -> List<Text> {
+  area = area_of(figure)
+  @labels.filter(label => label.area.shares_row(area)).map(label => label.words)
+}
+
 pub fn Sheet.heading_over(self, figure: Figure) -> Text {
   top = area_of(figure).low.y
   @labels.last_where(label => label.is_bold and label.area.high.y < top)?.words
