@@ -49,3 +49,5 @@ done <<'TABLE'
 14     12 20 2861689431 2140376888
 18446744073709551615  2 10 2732340260  699787581
 TABLE
+
+exit $status
