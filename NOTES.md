@@ -24,6 +24,8 @@
 - With 7 or 8 crossings, every knot is a trefoil. A knot may be either of its mirror images.
 - An untangling never adds a crossing, and never swings a cord around the outside of the picture.
   It needn't be the shortest. A plain loop that would need more than that isn't used.
+- In print, a gap at an underpass is at least 0.3 mm wide on each side, and a cord at least 0.5 mm.
+  A crowded figure's cord is drawn thinner to leave that room.
 - A file's name and each page's footer give the seed and both counts. Running the same options again
   replaces those files with the same pages, and no other file is touched.
 - The key is saved before the puzzle, so a run that fails leaves no new puzzle without its key.

@@ -5,7 +5,7 @@ import ./answer { Loop, Step }
 import ./coloring { Color, Coloring, color_after }
 import ./knots { Knot }
 import ./moves { Move }
-import ./paper { body_bottom, body_top, page_width }
+import ./paper { Shape, body_bottom, body_top, page_width }
 import ./picture { Picture }
 import ./puzzle { Puzzle }
 
@@ -80,7 +80,7 @@ fn section(number: Int, solved: Loop) -> Section {
 fn coloring_row(picture: Picture, knot: Knot, coloring: Coloring) -> Row {
   strands = picture.strands().map(strand => {
     color = color_after(coloring, picture.diagram.passes[strand.first_edge])
-    paper.cord(strand.points, ink(color))
+    Shape.cord(strand.points, ink(color))
   })
 
   side = row_height - 14.0
@@ -140,7 +140,7 @@ fn untangling_rows(start: Picture, steps: [Step]) -> List<Row> {
   rows
 }
 
-fn frame_shapes(frame: Frame) -> List<Html> {
+fn frame_shapes(frame: Frame) -> List<Shape> {
   picture = frame.picture
   move = frame.move else return paper.plain_cords(picture)
   edges = move.edges()
@@ -151,9 +151,9 @@ fn frame_shapes(frame: Frame) -> List<Html> {
 
   // A move's first edge is the curl, or the cord on top.
   moving = picture.visible_between(edges[0], picture.diagram.next(edges[0]))
-  [paper.patch(picture.outline(face), face_color)]
+  [Shape.patch(picture.outline(face), face_color)]
     + paper.plain_cords(picture)
-    + [paper.dye(moving, moving_color)]
+    + [Shape.dye(moving, moving_color)]
 }
 
 // Fills each page with rows. A section that runs on to another page has its title there again.

@@ -2,6 +2,7 @@
 import cli
 import io
 import system
+import ./gaps
 import ./key
 import ./puzzle { CrossingCount, LoopCount, Recipe }
 import ./worksheet
@@ -49,7 +50,7 @@ fn main() -> u8 {
   seed = options.seed else u64(Random.below(fresh_seeds))
   recipe = Recipe { seed, loops: options.loops, crossings: options.crossings }
 
-  files = files_for(recipe) catch puzzle.GaveUp(_) {
+  files = files_for(recipe) catch puzzle.GaveUp(_) | gaps.TooCrowded(_) {
     return io.report(1, "knots: couldn't fill the page with seed {seed}, so try another")
   }
 

@@ -90,3 +90,9 @@ test "the key calls each of the knots by its right name" with scenarios {
     expect Knot.all.all(knot => files.any(svg => svg.contains(knot.title)))
   })
 }
+
+// With every cord at its full width, this puzzle and its key had gaps of 0.19 mm.
+test "the most crowded page has gaps that can be seen in print" with scenarios {
+  set_time_limit(300s)
+  with_tool(() => proofread(14, 12, 20, saved_pages(14, 12, 20)))
+}

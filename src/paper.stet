@@ -1,10 +1,13 @@
 // The parts that the puzzle's and the key's SVG pages are made of.
 import markup
+import ./gaps
 import ./geometry { Point, bounding_square }
 import ./picture { Picture, cord_width }
 import ./puzzle { Recipe }
 
-// A unit is a quarter of a millimeter, so a page fits within the margins of both A4 and Letter.
+// A unit is about a quarter of a millimeter, so a page fits within the margins of both A4 and
+// Letter. The exact size follows from the width and the view box in `page`.
+const millimeters_per_unit = 190.0 / 776.0
 pub const page_width = 760.0
 pub const body_top = 100.0
 pub const body_bottom = 976.0
@@ -50,28 +53,34 @@ pub fn checkbox(x: F64, y: F64, label: Str) -> Html {
   Html.join([box, text(x + 16.0, y, 13, label)])
 }
 
+// A part of a figure, with its color.
+pub type Shape =
+  | cord(List<Point>, Text)   // a piece of cord with a dark outline
+  | dye(List<Point>, Text)    // colors a piece of cord inside its outline
+  | patch(List<Point>, Text)  // fills an outline
+
+fn rounded(points: [Point]) -> List<Point> { points.map(point => point.map(F64.round)) }
+
 fn point_list(points: [Point]) -> Text {
-  points.map(point => "{point.x.round()},{point.y.round()}").join(" ")
+  rounded(points).map(point => "{point.x},{point.y}").join(" ")
 }
 
 fn stroke(points: [Point], color: Str, width: F64) -> Html {
   "<polyline points='{point_list(points)}' stroke='{color}' stroke-width='{number(width)}'/>\n"
 }
 
-// A piece of cord with a dark outline.
-pub fn cord(points: [Point], color: Str) -> Html {
-  Html.join([stroke(points, "#2b2118", cord_width), dye(points, color)])
+fn drawn(shape: Shape, width: F64) -> Html {
+  dye_width = 0.66 * width
+  match shape {
+    :cord(points, color) =>
+      Html.join([stroke(points, "#2b2118", width), stroke(points, color, dye_width)])
+    :dye(points, color) => stroke(points, color, dye_width)
+    :patch(outline, color) => "<polygon points='{point_list(outline)}' fill='{color}'/>\n"
+  }
 }
 
-// Colors a piece of cord inside its outline.
-pub fn dye(points: [Point], color: Str) -> Html { stroke(points, color, 0.66 * cord_width) }
-
-pub fn patch(outline: [Point], color: Str) -> Html {
-  "<polygon points='{point_list(outline)}' fill='{color}'/>\n"
-}
-
-pub fn plain_cords(picture: Picture) -> List<Html> {
-  picture.strands().map(strand => cord(strand.points, rope_color))
+pub fn plain_cords(picture: Picture) -> List<Shape> {
+  picture.strands().map(strand => Shape.cord(strand.points, rope_color))
 }
 
 // The scale at which a picture just fits in a square.
@@ -80,11 +89,17 @@ pub fn fitting_scale(picture: Picture, side: F64) -> F64 {
 }
 
 // Puts shapes that are in a picture's own units on the page, with the picture's center at `center`.
-pub fn figure(picture: Picture, center: Point, scale: F64, shapes: [Html]) -> Html {
+// Fails if its gaps can't be made wide enough to see at this scale.
+pub fn figure(picture: Picture, center: Point, scale: F64, shapes: [Shape]) -> Html {
+  // The gaps are measured with the same rounded numbers that are printed.
+  printed_scale = (scale * 10_000.0).round() / 10_000.0
+  cords = shapes.filter_map(shape => if shape is :cord(points, _) { rounded(points) } else { none })
+  width = gaps.printed_width(gaps.narrowest_span(cords), printed_scale * millimeters_per_unit)
+
   shift = center - bounding_square(picture.points()).center * scale
   """
-    <g class="figure" transform="translate({number(shift.x)} {number(shift.y)}) scale({scale.to_fixed(4)})" fill="none" stroke-linecap="round" stroke-linejoin="round">
-    {Html.join(shapes)}</g>
+    <g class="figure" transform="translate({number(shift.x)} {number(shift.y)}) scale({printed_scale.to_fixed(4)})" fill="none" stroke-linecap="round" stroke-linejoin="round">
+    {Html.join(shapes.map(shape => drawn(shape, width)))}</g>
 
     """
 }

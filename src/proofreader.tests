@@ -26,7 +26,7 @@ pub fn proofread(seed: Int, loops: Int, crossings: Int, files: [Text]) {
   pages = files.map(svg => read_sheet(svg))
   for page in pages {
     page.check_layout()
-    expect page.figures.all(figure => not figure.has_solid_crossing())
+    for figure in page.figures { check_legible(figure) }
     expect page.labels.last()?.words == "Seed {seed}, {loops} loops, {crossings} crossings each"
   }
 
@@ -59,6 +59,13 @@ pub fn proofread(seed: Int, loops: Int, crossings: Int, files: [Text]) {
     expect page.labels[1].words
       == "Knotted: {knots.join(", ")}. Just tangled: {tangles.join(", ")}."
   }
+}
+
+// These sizes are in millimeters.
+fn check_legible(figure: Figure) {
+  expect not figure.has_solid_crossing()
+  expect figure.cord_width * figure.scale >= 0.5
+  if figure.narrowest_gap() is some(gap) { expect gap >= 0.3 }
 }
 
 fn check_knot(panel: Panel) {

@@ -39,7 +39,7 @@ pub fn Figure.gaps(self) -> List<Gap> {
 
     [gap] = through else panic("{through.size} cords run through a gap")
 
-    // The cord is 40 wide, and there's blank paper on each side of the one on top.
+    // The cord is at most 40 wide, and there's blank paper on each side of the one on top.
     expect distance(bridge.from, bridge.to) < 180.0
     for point in @strands[gap.over].points {
       is_own_end = point == bridge.from or point == bridge.to
@@ -49,6 +49,56 @@ pub fn Figure.gaps(self) -> List<Gap> {
 
     gap
   })
+}
+
+// The least blank paper between two strands, or between a strand's end and another part of itself,
+// in millimeters. It's none for a plain circle.
+pub fn Figure.narrowest_gap(self) -> F64? {
+  var spans = List<F64>()
+  for gap in @gaps() {
+    (ending, starting) = (@strands[gap.before].points, @strands[gap.after].points)
+    for other, strand in @strands {
+      spans.push(
+        if other == gap.before {
+          span_to_itself(ending.reversed())
+        } else {
+          span(ending, strand.points)
+        }
+      )
+    }
+
+    spans.push(span_to_itself(starting))
+  }
+
+  spans.min().map(it => (it - @cord_width) * @scale)
+}
+
+// Leaves out the cord that leads straight away from the first point.
+fn span_to_itself(line: [Point]) -> F64 {
+  away = line.find_where(point => distance(point, line[0]) > 90.0) else line.size
+  span(line[..1], line[away..])
+}
+
+// The least distance from any of the points to a line.
+fn span(points: [Point], line: [Point]) -> F64 {
+  var least = F64.infinity()
+  for i in 1..line.size {
+    (from, way) = (line[i - 1], line[i] - line[i - 1])
+    for point in points {
+      offset = point - from
+      is_alongside = 0.0 < offset.dot(way) < way.dot(way)
+      least = min(
+        least,
+        if is_alongside {
+          offset.cross(way).abs() / way.length()
+        } else {
+          min(offset.length(), distance(point, line[i]))
+        },
+      )
+    }
+  }
+
+  least
 }
 
 // Whether any ink crosses other ink, which would be a crossing with no gap.

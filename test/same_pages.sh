@@ -43,10 +43,10 @@ done <<'TABLE'
 6       7 14 1458156979 3316572808
 8       6 15 1853913547 3530497571
 9       5 16  148838902 1343867826
-10      4 17 1044980877 3343213429
-11      3 18 1631340679  415773990
+10      4 17 1044980877 1267260208
+11      3 18 1631340679 2587252446
 12      2 19 2945469354 2632563397
-14     12 20 2861689431 2140376888
+14     12 20 2861689431 3927740015
 18446744073709551615  2 10 2732340260  699787581
 TABLE
 
