@@ -17,6 +17,8 @@ pub fn Loop.new(take picture: Picture, take answer: Answer) -> Loop {
   Loop { picture, answer }
 }
 
+pub fn Loop.is_knotted(self) -> Bool { @answer is :knotted(_, _) }
+
 // Nobody can refute the key with evidence for the other answer.
 pub proof fn no_loop_has_both_answers(solved: Loop, colors: Coloring, untangling: [Move]) {
   claim match solved.answer {

@@ -20,6 +20,13 @@ test "the loops on a full page look alike, but no two are the same" {
   expect Set.of(diagrams.map(diagram => diagram.fingerprint())).size == 12
 }
 
+test "with 7 or 8 crossings every knot is a trefoil, and both mirror images come up" {
+  loops = make(Recipe { seed: 3, loops: 12, crossings: each(7, 8) }).loops
+  found = loops.filter(it => it.is_knotted()).map(it => jones(it.picture.diagram.passes))
+  trefoils = [polynomial(1, [1, 0, 1, -1]), polynomial(-4, [-1, 1, 0, 1])]
+  expect found.all(it => trefoils.has(it)) and trefoils.all(it => found.has(it))
+}
+
 test "every page has both answers" (count: LoopCount, seed: u64) {
   var rng = random.new(seed)
   answers = choose_answers(count, edit rng)
