@@ -105,6 +105,14 @@ pub fn apply(diagram: Diagram, move: Move) -> Diagram {
   }
 }
 
+// Whether a move is legal, takes one diagram to the other, and adds no crossing.
+pub spec fn is_step(before: Diagram, move: Move, after: Diagram) -> Bool {
+  has_pattern(before, move)
+    and is_legal(before, move)
+    and is_result(before, move, after)
+    and after.passes.size <= before.passes.size
+}
+
 // Whether each move is legal in its turn, and the last leaves a plain circle.
 pub fn untangles(start: Diagram, moves: [Move]) -> Bool {
   // No loop passes both this check and the check of a coloring.
