@@ -7,6 +7,10 @@ import ./key
 import ./puzzle { CrossingCount, LoopCount, Recipe }
 import ./worksheet
 
+// It only makes its folder and saves pages, and it saves nothing after a save that has failed.
+claim never uses files except [io.make_folders, io.save]
+claim before io.save(_, _) { files_for returned _ and io.save never failed }
+
 // Saves a page of tangled loops and its answer key in FOLDER as SVG, and lists the files.
 data Options {
   folder: cli.File,

@@ -1,5 +1,7 @@
 // These tests run the real main on a simulated machine.
-import server/scenarios { CommandResult, read_file, run_command }
+import server/scenarios {
+  CommandResult, check_concurrent, power_loss, read_file, run_command, write_file,
+}
 import ./knots { Knot }
 import ./proofreader { proofread }
 
@@ -52,6 +54,50 @@ test "if a page of the key can't be saved, the puzzle isn't saved either" with s
       expect read_file("out/knots-5-2x7-puzzle.svg") is none
     },
   )
+}
+
+// Making real pages is too slow to repeat for every fault, so this saves short ones.
+fn save_short_pages() -> u8 {
+  save("out", ["key-01", "key-02", "puzzle"].map(name => (Text(name), "all of {name}"))) catch _ {
+    return 1
+  }
+
+  0
+}
+
+test "whenever saving is cut short, it leaves no puzzle without its whole key" with scenarios {
+  scenarios.run(save_short_pages, autostart: false, () => {
+    var exit_code = -1
+    simulate(() => { exit_code = run_command("").exit_code })
+    power_loss()
+
+    has_puzzle = read_file("out/puzzle") is not none
+    expect has_puzzle or exit_code != 0
+    for name in ["key-01", "key-02", "puzzle"] {
+      saved = read_file("out/{name}")
+      expect saved == "all of {name}" or (saved is none and not has_puzzle)
+    }
+  })
+}
+
+test "two runs can share a new folder at the same time" with scenarios {
+  set_time_limit(120s)
+  other_seed = each(5, 6)
+  with_tool(() => check_concurrent("out --seed 5 {small}", "out --seed {other_seed} {small}"))
+}
+
+test "a second run replaces its own pages, and no other file" with scenarios {
+  with_tool(() => {
+    paths = run_command("out --seed 5 {small}").stdout
+    pages = paths.lines().map(path => read_file(path))
+    others = ["out/notes.txt", "out/knots-5-2x7-key-02.svg", "out/knots-6-2x7-puzzle.svg"]
+    for path in others { write_file(path, "mine") }
+    for path in paths.lines() { write_file(path, "spoiled") }
+
+    expect run_command("out --seed 5 {small}") == CommandResult { stdout: paths }
+    expect paths.lines().map(path => read_file(path)) == pages
+    expect others.all(path => read_file(path) == "mine")
+  })
 }
 
 test "an option that's out of range is refused" with scenarios {
