@@ -68,9 +68,18 @@ fn check_legible(figure: Figure) {
   if figure.narrowest_gap() is some(gap) { expect gap >= 0.3 }
 }
 
+// How light a color such as "#f0604d" comes out on a gray photocopy, from 0 to 255.
+fn lightness(color: Str) -> Int {
+  rgb = color.trim_prefix("#").parse_digits(16) else panic("a bad color")
+  Int(30 * (rgb >> 16) + 59 * ((rgb >> 8) & 255) + 11 * (rgb & 255)) / 100
+}
+
 fn check_knot(panel: Panel) {
   figure = panel.figure
-  expect Set.of(figure.strands.map(strand => strand.color)).size == 3
+  inks = Set.of(figure.strands.map(strand => strand.color)).keys()
+  expect inks.map(ink => lightness(ink)).sorted() is [dark, middle, light]
+    and middle - dark >= 50
+    and light - middle >= 50
 
   color_counts = figure.gaps().map(gap => {
     Set.of([gap.before, gap.after, gap.over].map(i => figure.strands[i].color)).size
