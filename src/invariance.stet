@@ -116,8 +116,9 @@ proof fn untwisting_keeps_colors(before: Diagram, after: Diagram, edge: Size, co
     == without(before.passes, before.passes[edge].crossing, before.passes[edge].crossing)
   claim is_colorable(after)
 
-  // The cord on top is also one of the two underneath, so the third has its color too.
   first = before.passes[edge]
+
+  // The cord on top is also one of the two underneath, so the third has its color too.
   prove coloring[first.crossing].under_in == coloring[first.crossing].under_out
   still_ring(before.passes, coloring, first.crossing, first.crossing)
   witnessed(after, coloring)

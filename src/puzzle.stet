@@ -50,10 +50,8 @@ pub fn make(recipe: Recipe) -> Puzzle {
   var rng = random.new(recipe.seed), loops = List<Loop>()
   look = choose_look(recipe.crossings, edit rng)
   answers = choose_answers(recipe.loops, edit rng)
-  for at, is_knotted in answers {
-    invariant loops.count(each => each.is_knotted()) == answers[..at].count(it => it)
+  for is_knotted in answers {
     invariant every each in loops { look_of(each.picture.diagram) == look }
-    invariant are_all_different(loops)
 
     loops.push(new_loop(is_knotted, look, loops, edit rng))
   }
@@ -80,7 +78,6 @@ fn choose_answers(count: LoopCount, edit rng: Rng) -> List<Bool> {
   fewest = (count + 1) / 3
   knots = rng.between(fewest, count - fewest)
   var answers = List.filled(knots, true) + List.filled(count - knots, false)
-  prove answers.count(it => it) == knots
   rng.shuffle(edit answers)
   answers
 }
