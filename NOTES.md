@@ -5,6 +5,8 @@
   knot has no such coloring. So only knots that have one are used, and on these pages a loop that
   can't be colored is always a plain loop. That isn't true of loops in general.
 - **How similar are "similar crossing counts"?** Any spread could leak a hint, so they're equal.
+- **How wide is a "clear gap"?** I took 0.3 mm on each side of the cord on top, which is more than
+  three dots at 300 to the inch. Nobody has tried that on paper.
 
 ## Rules that must always hold
 1. Every loop that the key calls unknotted comes with twists, overlaps and slides that can each be
@@ -15,7 +17,8 @@
 4. The picture is the loop that the answer is about, and I can see which cord is on top at every
    crossing.
 5. All the loops on a page have the same number of crossings, so messiness gives nothing away.
-6. The key that I print belongs to the puzzle that I print.
+6. The key that I print belongs to the puzzle that I print, even if a later build makes it. The same
+   seed and counts always give the same loops, in the same order.
 
 ## Other rules
 - About a third to two thirds of a page's loops are knots, and there's always one of each kind.
@@ -24,8 +27,6 @@
 - With 7 or 8 crossings, every knot is a trefoil. A knot may be either of its mirror images.
 - An untangling never adds a crossing, and never swings a cord around the outside of the picture.
   It needn't be the shortest. A plain loop that would need more than that isn't used.
-- In print, a gap at an underpass is at least 0.3 mm wide on each side, and a cord at least 0.5 mm.
-  A crowded figure's cord is drawn thinner to leave that room.
 - A file's name and each page's footer give the seed and both counts. Running the same options again
   replaces those files with the same pages, and no other file is touched.
 - The key is saved before the puzzle, so a run that fails leaves no new puzzle without its key.

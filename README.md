@@ -27,25 +27,43 @@ curls and loose overlaps as the others on its page. Then it's placed on paper an
 like a springy wire.
 
 ## Why you can trust the key
-**Proved**, of the list of crossings that each picture is drawn from:
+**Proved**, of the list of crossings that each picture is drawn from. These proofs stop before
+anything is written as SVG, and don't say that a page can always be made.
 - A loop that's called a tangle has no valid coloring with more than one color, and a loop that's
   called a knot can't be untangled by any list of the key's three moves. (src/invariance.stet
   proves that each of those moves keeps a coloring.)
 - A page has as many loops as you asked for, and each has exactly the crossings that you asked for.
+- A page has both knots and tangles, and about a third or more of each.
+- No two loops on a page have the same fingerprint. That a loop keeps its fingerprint when it's
+  mirrored or read from another place is only tested.
 
-**Checked on every run**, before anything is saved. It's proved that no loop skips the first two.
-- Each untangling is replayed. Every move has to be legal and lead to the next picture, and the last
-  has to leave no crossings.
+It's also **proved** that no page is saved until all have been made, or after another has failed to
+save. The command does nothing to files but make its folder and save pages.
+
+**Checked on every run**, before anything is saved. It's proved that no loop skips the first three.
+- Each untangling is replayed. Every move has to be legal, add no crossing and lead to the next
+  picture, and the last has to leave no crossings.
 - Each coloring has one color on each strand, one or all three at each crossing, and more than one
   color in all.
+- The loops on a page have equal numbers of curls, overlaps and changes between over and under.
+  Counting those is only tested.
 - Each picture's crossings are read back from its drawn line, and have to match its list. Cords have
   to cross at about 45 degrees or more, with room for their gaps, and stay apart elsewhere.
+- Each figure is measured at the size that it's printed. Its gaps have to be 0.3 mm or more, with
+  its cord drawn thinner if need be, but no thinner than 0.5 mm. The width is proved to meet both
+  limits for what was measured. The measuring is only tested, and assumes printing at full size.
 
 **Only tested:**
-- That the SVG shows all this: the gaps, colors, captions and marked cords. A test reads the saved
-  pages from their ink alone, and checks each step and each coloring.
-- That scrambling and the allowed moves keep a knot's type, and that the key names the right knot.
-  Tests compare Jones polynomials.
-- That the loops on a page have equal numbers of curls and overlaps, that no two are the same, and
-  that both answers appear.
-- That a page can always be filled. If not, the command saves nothing and asks for another seed.
+- That the SVG shows all this. A test reads the saved pages of six recipes, one of the largest size,
+  by where their ink falls. It checks each step, coloring, heading, caption, count and gap, and that
+  nothing overlaps or runs off the page. The width of text is estimated, since fonts vary.
+- That each number and its boxes are under the right loop, for every count of loops.
+- That scrambling and the allowed moves keep a knot's type, and that the key prints the right name
+  for a knot. Tests compare Jones polynomials with published ones, up to 13 crossings.
+- That a seed gives the loops that it always has, so a key can be made long after its puzzle.
+  test/same_pages.sh has a record of 16 recipes, and would miss a change that touched only others.
+- That a crash, a power cut or a failing disk leaves no puzzle without its whole key, that two runs
+  can share a folder, and that other files in it are left alone.
+- That no part of a loop hangs by two cords, other than a curl.
+- That a page can always be filled. If not, the command saves nothing and asks for another seed. No
+  such seed is known, so no test sees that message.
