@@ -47,6 +47,8 @@ pub data GaveUp {}
 const max_attempts = 1000
 
 pub fn make(recipe: Recipe) -> Puzzle {
+  claim if succeeds { result.recipe == recipe }
+
   var rng = random.new(recipe.seed), loops = List<Loop>()
   look = choose_look(recipe.crossings, edit rng)
   answers = choose_answers(recipe.loops, edit rng)
