@@ -92,13 +92,13 @@ fn check_knot(panel: Panel) {
     "All three colors meet at {mixed} of the {crossings} crossings, and none shows just two."
   )
   if crossings <= most_crossings_to_name {
-    name = knot_name(figure.reading().0.passes) else panic("an unknown knot")
+    name = knot_name(figure.reading().passes) else panic("an unknown knot")
     expect panel.remarks.last() == "It's a {name} in disguise."
   }
 }
 
 fn check_untangling(number: Int, steps: [Panel]) {
-  start = steps[0].figure.reading().0
+  start = steps[0].figure.reading()
   if start.crossing_count() <= most_crossings_to_name {
     expect knot_name(start.passes) == "plain circle"
   }
@@ -126,14 +126,16 @@ fn is_same_loop(a: Diagram, b: Diagram) -> Bool {
   })
 }
 
-// The move that the caption names, made with the marked cord, has to give the next picture.
+// The move that the caption names, made with the marked cord across the shaded patch, has to give
+// the next picture.
 fn check_step(number: Int, panel: Panel, next: Figure) {
   figure = panel.figure
-  (diagram, marked_edge) = figure.reading()
+  diagram = figure.reading()
   expect moves.available(diagram).any(move => {
-    move.edges()[0] == marked_edge
+    figure.edges_along(figure.marked) == Set.of(move.edges()[..1])
+      and figure.edges_along(figure.patch) == Set.of(move.edges())
       and panel.caption.starts_with("{number}. {first_word(move)} ")
-      and is_same_loop(moves.apply(diagram, move), next.reading().0)
+      and is_same_loop(moves.apply(diagram, move), next.reading())
   })
 
   // The patch runs along the marked cord, and no cord lies within it.

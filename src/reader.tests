@@ -114,18 +114,17 @@ pub fn Figure.has_solid_crossing(self) -> Bool {
   false
 }
 
-// The diagram that's drawn, and the edge on which the middle of the marked piece lies.
-pub fn Figure.reading(self) -> (Diagram, Size?) {
-  gaps = @gaps()
-  middle = @marked.get(@marked.size / 2)
-  var passes = List<Pass>(), marked_edge: Int? = none
-  for number, gap in gaps {
-    overhead = gaps.filter(it => it.over == number).sorted_by(it => it.over_place)
-    if middle is some(point) and @strands[number].points.find(point) is some(i) {
-      marked_edge = passes.size + overhead.count(it => it.over_place < F64(i + 1)) - 1
-    }
+// The gaps that a strand runs through, in order along it.
+fn passed_over(gaps: [Gap], strand: Size) -> List<Gap> {
+  gaps.filter(it => it.over == strand).sorted_by(it => it.over_place)
+}
 
-    for it in overhead {
+// The diagram that's drawn.
+pub fn Figure.reading(self) -> Diagram {
+  gaps = @gaps()
+  var passes = List<Pass>()
+  for number, gap in gaps {
+    for it in passed_over(gaps, number) {
       passes.push(Pass {
         crossing: it.before,
         is_over: true,
@@ -136,7 +135,36 @@ pub fn Figure.reading(self) -> (Diagram, Size?) {
     passes.push(Pass { crossing: number, is_over: false, other_heads_left: gap.over_heads_left })
   }
 
-  (Diagram(passes), marked_edge.map(edge => Size(edge.floor_mod(passes.size))))
+  Diagram(passes)
+}
+
+// The ink of each edge of the diagram that's drawn. The figure has to have a crossing.
+fn Figure.edge_lines(self) -> List<List<Point>> {
+  gaps = @gaps()
+  var lines = List<List<Point>>()
+  for number, strand in @strands {
+    var from = 0
+    for gap in passed_over(gaps, number) {
+      to = gap.over_place.floor().to_int() else panic("a crossing is on its strand")
+      lines.push(copy strand.points[from..to])
+      from = to
+    }
+
+    lines.push(copy strand.points[from..])
+  }
+
+  // The first strand begins on the last edge.
+  lines[1..] + lines[..1]
+}
+
+// The edges that a mark or the rim of a patch runs along.
+pub fn Figure.edges_along(self, points: [Point]) -> Set<Size> {
+  var edges = Set<Size>()
+  for edge, line in @edge_lines() {
+    if points.has(line[line.size / 2]) { edges.add(edge) }
+  }
+
+  edges
 }
 
 // Whether a point is inside the shaded patch.
