@@ -1,5 +1,5 @@
 // Checks a puzzle and its key as a careful teacher would, with only the printed pages to go on.
-import ./diagram { Diagram }
+import ./diagram { Diagram, Side }
 import ./geometry
 import ./jones { knot_name }
 import ./moves { Move }
@@ -119,10 +119,24 @@ table first_word(move: Move) -> Str {
   :slide(_, _, _)   => "Slide"
 }
 
-// Whether two diagrams differ only in where the cord starts. A mirror image doesn't count.
-fn is_same_loop(a: Diagram, b: Diagram) -> Bool {
-  a == b or a.edges().any(start => {
-    Diagram(a.passes[start..] + a.passes[..start]).renumbered() == b.renumbered()
+// Whether a move turns one figure into the other, wherever its cord starts. A mirror image doesn't
+// count, and neither does the same loop with a cord swung around the outside.
+fn leads_to(figure: Figure, move: Move, next: Figure) -> Bool {
+  before = figure.reading()
+  (moved, drawn) = (moves.apply(before, move), next.reading())
+  if moved.passes.is_empty() { return drawn == moved }
+
+  unmoved = figure.outside().filter(side => not move.edges().has(side.edge))
+  outside = next.outside()
+  moved.edges().any(start => {
+    Diagram(moved.passes[start..] + moved.passes[..start]).renumbered() == drawn.renumbered()
+      and unmoved.all(side => {
+        removed = before.passes[..side.edge + 1].count(pass => not moved.passes.has(pass))
+        outside.has(Side {
+          ..side,
+          edge: (side.edge - removed - start).floor_mod(moved.passes.size),
+        })
+      })
   })
 }
 
@@ -130,12 +144,11 @@ fn is_same_loop(a: Diagram, b: Diagram) -> Bool {
 // the next picture.
 fn check_step(number: Int, panel: Panel, next: Figure) {
   figure = panel.figure
-  diagram = figure.reading()
-  expect moves.available(diagram).any(move => {
+  expect moves.available(figure.reading()).any(move => {
     figure.edges_along(figure.marked) == Set.of(move.edges()[..1])
       and figure.edges_along(figure.patch) == Set.of(move.edges())
       and panel.caption.starts_with("{number}. {first_word(move)} ")
-      and is_same_loop(moves.apply(diagram, move), next.reading())
+      and leads_to(figure, move, next)
   })
 
   // The patch runs along the marked cord, and no cord lies within it.

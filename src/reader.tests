@@ -1,6 +1,6 @@
 // Reads a figure as a person would: from its ink alone, by following each cord across its gaps.
 import vectors { vec2 }
-import ./diagram { Diagram, Pass }
+import ./diagram { Diagram, Face, Pass }
 import ./geometry { Point, Segment, distance }
 
 pub data Stroke { points: List<Point>, color: Text }
@@ -165,6 +165,18 @@ pub fn Figure.edges_along(self, points: [Point]) -> Set<Size> {
   }
 
   edges
+}
+
+// The face whose rim goes around all of the others. The figure has to have a crossing.
+pub fn Figure.outside(self) -> Face {
+  lines = @edge_lines()
+  @reading().faces().max_by(face => {
+    rim = face.flat_map(side => {
+      if side.is_left { lines[side.edge] } else { lines[side.edge].reversed() }
+    })
+
+    List.filled_by(rim.size, i => rim[i].cross(rim[(i + 1) % rim.size])).sum().abs()
+  }) else panic("a plain circle has no faces")
 }
 
 // Whether a point is inside the shaded patch.
