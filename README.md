@@ -28,14 +28,16 @@ like a springy wire.
 
 ## Why you can trust the key
 **Proved**, of the list of crossings that each picture is drawn from. These proofs stop before
-anything is written as SVG, and don't say that a page can always be made.
-- A loop that's called a tangle has no valid coloring with more than one color, and a loop that's
-  called a knot can't be untangled by any list of the key's three moves. (src/invariance.stet
-  proves that each of those moves keeps a coloring.)
+anything is written as SVG, don't cover reading the options, and don't say that a page can always be
+made.
+- A loop that's called a tangle has no valid coloring with more than one color.
+- A loop that's called a knot can't be untangled by untwisting curls, pulling back overlaps and
+  sliding, in any order (src/invariance.stet). That it wouldn't help to add twists or overlaps first
+  is a standard theorem, which is only tested here.
 - A page has as many loops as you asked for, and each has exactly the crossings that you asked for.
 - A page has both knots and tangles, and about a third or more of each.
-- No two loops on a page have the same fingerprint. That a loop keeps its fingerprint when it's
-  mirrored or read from another place is only tested.
+- No two loops on a page have the same fingerprint, which is how repeats are spotted. That a loop
+  keeps its fingerprint when it's mirrored or read from another place is only tested.
 
 It's also **proved** that no page is saved until all have been made, or after another has failed to
 save. The command does nothing to files but make its folder and save pages.

@@ -1,6 +1,7 @@
 // The proof that no legal move destroys a coloring. A plain circle has none, so a loop that can be
 // colored can't be untangled. This ties the two checks together: if either let a wrong move or a
-// wrong coloring through, it would very likely be false.
+// wrong coloring through, it would very likely be false. No legal move adds a crossing, so this
+// says nothing of the twists and overlaps that a scramble adds.
 part of moves
 
 spec fn is_colorable(diagram: Diagram) -> Bool {
