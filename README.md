@@ -18,6 +18,9 @@ It saves the puzzle and the key's pages in the folder as SVG, and lists them, wi
 | `--crossings` | how many crossings each has, from 7 to 20. More is harder | 10 |
 | `--seed` | makes the same puzzle again. It's printed at the foot of each page | a new one |
 
+Use a new seed for each sheet that a class will see. If you change only `--crossings`, the loops are
+new, but the same numbers are often the knots.
+
 The usual page takes under a second, and the largest about five.
 
 ## How it works
