@@ -1,23 +1,11 @@
 # Notes
 
 ## Open questions about the spec
-- **Which knots count as "simple"?** Three colors can't prove every knot knotted: the figure-eight
-  knot has no such coloring. So only knots that have one are used, and on these pages a loop that
-  can't be colored is always a plain loop. That isn't true of loops in general.
-- **How similar are "similar crossing counts"?** Any spread could leak a hint, so they're equal.
-- **How wide is a "clear gap"?** I took 0.3 mm on each side of the cord on top, which is more than
-  three dots at 300 to the inch. Nobody has tried that on paper.
-- **May two sheets with one seed share their answers?** With the same seed and count of loops, the
-  same numbers are knots on every sheet from 7 to 11 crossings, and likewise from 12 to 20. So the
-  key to an easy sheet gives away a harder one.
-- **Should more than messiness be hidden?** A reader who counts left- and right-handed crossings,
-  and calls the lopsided loops knots, is right about 80% of the time with 7 crossings, and 65% from
-  10 up. The hands could be balanced too, which would leave fewer loops to choose from.
-- **Are 7 crossings varied enough?** Half of those pages have no curls, and only 23 different loops
-  have been seen on them, so they repeat from sheet to sheet.
-- **Should pages carry a version?** Changing any of the last three would give a seed other loops,
-  which rule 6 forbids unless the new pages have another name and footer. A new toolchain could do
-  it too: a change in the last digit of a sine gave other loops on 2 of 658 pages.
+- **What should `--lesson` do when no starts meet all of the rules?** Two knots on a page can be
+  colored so differently in the key that no counts of blue, red and yellow suit both, as with
+  `--seed 4320 --loops 12 --crossings 20`. The run then saves nothing, asks for another seed and
+  exits with 1. Letting a start lead to the key's coloring with its colors exchanged would give more
+  room, but the ticket says "exactly".
 
 ## Rules that must always hold
 1. Every loop that the key calls unknotted comes with twists, overlaps and slides that can each be
@@ -30,8 +18,16 @@
 5. All the loops on a page have the same number of crossings, so messiness gives nothing away.
 6. The key that I print belongs to the puzzle that I print, even if a later build makes it. The same
    seed and counts always give the same loops, in the same order.
+7. A pupil who makes only forced steps from a start, in any order, never gets stuck. On a knot they
+   reach the key's coloring, and on a tangle they reach a clash.
+8. Nothing on a pupil's page treats knots and tangles differently.
+9. A run that's cut short leaves no new page for pupils without all of my pages for it.
 
 ## Other rules
+- Only knots that can be three-colored are used. So on these pages a loop that can't be colored is
+  always a plain loop, which isn't true of loops in general.
+- A clear gap is 0.3 mm or more on each side of the cord on top.
+- Pages carry no version.
 - About a third to two thirds of a page's loops are knots, and there's always one of each kind. So on
   a page of two, either answer settles the other.
 - The loops on a page also change between over and under equally often, and none has a part that
@@ -41,5 +37,18 @@
   It needn't be the shortest. A plain loop that would need more than that isn't used.
 - A file's name and each page's footer give the seed and both counts. Running the same options again
   replaces those files with the same pages, and no other file is touched.
-- The key is saved before the puzzle, so a run that fails leaves no new puzzle without its key.
+- Pages are saved and listed in this order: the key, the worked pages, the lesson, the coloring pages
+  and the puzzle. The key and the puzzle have the same bytes with or without `--lesson`.
 - The exit code is 2 for a wrong option, and 1 if the pages couldn't be made or saved.
+- The lesson uses none of the puzzle's loops.
+- Coloring and worked pages have four loops each, in order. A last page with fewer draws them no
+  larger.
+- Strands are lettered from A along the cord, in 7-point type or larger. A letter is beside its own
+  strand, and touches no other letter, strand or gap.
+- A start uses two colors or more, and leaves a blank strand at every crossing. Forced steps from it
+  reach every strand, if you go on past any clash.
+- A strand that passes over its own end, as at a curl, counts once at that crossing. So either of the
+  two strands there forces the other to match it.
+- All of a puzzle's starts have the same numbers of blue, red and yellow strands, and the total is the
+  fewest that works for the whole puzzle. The same options always give the same starts.
+- A worked tangle stops at the first step that makes a clash, and one clashing crossing is ringed.

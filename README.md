@@ -18,10 +18,17 @@ It saves the puzzle and the key's pages in the folder as SVG, and lists them, wi
 | `--crossings` | how many crossings each has, from 7 to 20. More is harder | 10 |
 | `--seed` | makes the same puzzle again. It's printed at the foot of each page | a new one |
 
-Use a new seed for each sheet that a class will see. If you change only `--crossings`, the loops are
-new, but the same numbers are often the knots.
-
 The usual page takes under a second, and the largest about five.
+
+## Limits
+A seed always keeps its loops, so these three stay as they are.
+- **Sheets with one seed share answers.** With the same seed and count of loops, the same numbers are
+  knots on every sheet from 7 to 11 crossings, and likewise from 12 to 20. So use a new seed for each
+  sheet that a class will see.
+- **Knots tend to be lopsided.** A reader who counts left- and right-handed crossings, and calls the
+  lopsided loops knots, is right about 80% of the time with 7 crossings, and 65% from 10 up.
+- **Loops repeat at 7 crossings.** Half of those pages have no curls, and only 23 different loops
+  have been seen on them, so they come up again from sheet to sheet.
 
 ## How it works
 A loop starts as a circle, or as a trefoil, granny, square or stevedore knot. It's scrambled with
