@@ -1,0 +1,77 @@
+// Coloring as a pupil does it: a strand at a time, wherever the rule leaves no choice. Strands are
+// numbered along the cord, from the one that begins at the diagram's first underpass.
+import ./coloring { Color, third }
+import ./diagram { Diagram, Pass }
+
+// The strands that meet at a crossing. The one on top may also be one of the others, as at a curl.
+pub data Crossing { over: Size, under_in: Size, under_out: Size }
+
+// Each strand's color, or none where it's blank.
+pub type Colors = List<Color?>
+
+pub data Step { strand: Size, color: Color }
+
+// Lists the crossings by their numbers, which have to run from 0 with none left out.
+pub fn crossings_of(diagram: Diagram) -> List<Crossing> {
+  List.filled_by(diagram.crossing_count(), number => {
+    under = diagram.passes.find_where(pass => pass.crossing == number and not pass.is_over)
+      else panic("no crossing's number is left out")
+    Crossing {
+      over: strand_along(diagram, diagram.partner(under)),
+      under_in: strand_along(diagram, diagram.previous(under)),
+      under_out: strand_along(diagram, under),
+    }
+  })
+}
+
+fn strand_along(diagram: Diagram, edge: Size) -> Size {
+  begun = diagram.passes[..edge + 1].count(pass => not pass.is_over)
+  (begun - 1).floor_mod(diagram.crossing_count())
+}
+
+// Each of the strands once, in order along the cord.
+pub fn Crossing.strands(self) -> List<Size> {
+  Set.of([@over, @under_in, @under_out]).keys().sorted()
+}
+
+// The step that the rule forces, if just one of the strands is blank.
+pub fn Crossing.forced(self, colors: [Color?]) -> Step? {
+  match (colors[@over], colors[@under_in], colors[@under_out]) {
+    (none, some(a), some(b)) => Step { strand: @over, color: third(a, b) }
+    (some(a), none, some(b)) => Step { strand: @under_in, color: third(a, b) }
+    (some(a), some(b), none) => Step { strand: @under_out, color: third(a, b) }
+    // Two strands can't show three colors, so they have to match.
+    (none, none, some(color)) if @over == @under_in => Step { strand: @over, color }
+    (none, some(color), none) if @over == @under_out => Step { strand: @over, color }
+    (some(color), none, none) if @under_in == @under_out => Step { strand: @under_in, color }
+    else => none
+  }
+}
+
+// Whether it's fully colored, with exactly two colors.
+pub fn Crossing.clashes(self, colors: [Color?]) -> Bool {
+  (colors[@over], colors[@under_in], colors[@under_out]) is (some(a), some(b), some(c))
+    and third(a, b) != c
+}
+
+// Goes on past any clash, until nothing is forced. Of the strands on offer, it takes the first.
+pub fn forced_steps(crossings: [Crossing], start: [Color?]) -> List<Step> {
+  var colors = copy start, steps = List<Step>()
+  loop {
+    offered = crossings.filter_map(crossing => crossing.forced(colors))
+    step = offered.min_by(it => it.strand) else return steps
+    colors[step.strand] = step.color
+    steps.push(step)
+  }
+}
+
+pub fn after(start: [Color?], steps: [Step]) -> Colors {
+  var colors = copy start
+  for step in steps { colors[step.strand] = step.color }
+  colors
+}
+
+// The colors when nothing more is forced.
+pub fn filled_in(crossings: [Crossing], start: [Color?]) -> Colors {
+  after(start, forced_steps(crossings, start))
+}
