@@ -64,6 +64,11 @@ pub fn Diagram.partner(self, at: Size) -> Size {
   @passes.find(@passes[at].opposite()) else panic("every pass has its opposite")
 }
 
+pub fn Diagram.underpass(self, crossing: Size) -> Size {
+  @passes.find_where(pass => pass.crossing == crossing and not pass.is_over)
+    else panic("the diagram has this crossing")
+}
+
 // Walks to the end of a side, and turns left onto the other cord.
 fn Diagram.side_after(self, side: Side) -> Side {
   corner = if side.is_left { @next(side.edge) } else { side.edge }

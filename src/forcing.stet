@@ -14,8 +14,7 @@ pub data Step { strand: Size, color: Color }
 // Lists the crossings by their numbers, which have to run from 0 with none left out.
 pub fn crossings_of(diagram: Diagram) -> List<Crossing> {
   List.filled_by(diagram.crossing_count(), number => {
-    under = diagram.passes.find_where(pass => pass.crossing == number and not pass.is_over)
-      else panic("no crossing's number is left out")
+    under = diagram.underpass(number)
     Crossing {
       over: strand_along(diagram, diagram.partner(under)),
       under_in: strand_along(diagram, diagram.previous(under)),

@@ -29,6 +29,11 @@ pub fn bounding_square(points: [Point]) -> Square {
   Square { center: low.mix(high, 0.5), side: (high - low).max_abs_component() }
 }
 
+pub data Circle { center: Point, radius: F64 }
+
+// How far a point is outside the circle. It's negative inside.
+pub fn Circle.distance_to(self, point: Point) -> F64 { distance(@center, point) - @radius }
+
 pub data Segment { from: Point, to: Point }
 
 pub fn Segment.vector(self) -> Point { @to - @from }

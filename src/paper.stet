@@ -40,6 +40,12 @@ pub fn heading(x: F64, y: F64, size: Int, words: Str) -> Html {
 
 pub fn centered(words: Html) -> Html { "<g text-anchor='middle'>{words}</g>" }
 
+// One capital letter, with its middle at `center`.
+pub fn capital(center: Point, size: F64, letter: Char) -> Html {
+  (x, y) = (number(center.x), number(center.y + 0.33 * size))
+  centered("<text x='{x}' y='{y}' font-size='{number(size)}'>{letter}</text>\n")
+}
+
 pub fn rule(y: F64) -> Html {
   "<line x2='{number(page_width)}' y1='{number(y)}' y2='{number(y)}' stroke='#b9b0a4'/>\n"
 }

@@ -1,7 +1,7 @@
 // A drawn loop. A Picture can only be made by reading the crossings back from the drawn line, and
 // finding that they're the diagram's, so a fault in the layout can't make a key wrong.
 import ./diagram { Diagram, Face }
-import ./geometry { Point, Polyline, distance }
+import ./geometry { Circle, Point, Polyline, distance }
 
 pub const cord_width = 40.0
 
@@ -114,6 +114,12 @@ pub fn Picture.points(self) -> [Point] { @line.points }
 // The point that's some way along the cord from a pass.
 pub fn Picture.point_past(self, at: Size, way: F64) -> Point {
   @line.point_at(@line.wrapped(@meetings[at].place + way))
+}
+
+// The circle around a crossing that reaches the ends of the two strands that stop there.
+pub fn Picture.gap_at(self, crossing: Size) -> Circle {
+  under = @diagram.underpass(crossing)
+  Circle { center: @point_past(under, 0.0), radius: @cut(under) }
 }
 
 // A piece of cord that runs from one underpass to the next.

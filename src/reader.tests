@@ -5,6 +5,23 @@ import ./geometry { Point, Segment, distance }
 
 pub data Stroke { points: List<Point>, color: Text }
 
+// A capital that's printed in or around a figure, in the figure's own units.
+pub data Letter { name: Text, center: Point, size: F64 }
+
+// The rim of the box that its ink fills in Georgia, the wider of the page's fonts.
+pub fn Letter.rim(self) -> List<Point> {
+  half_width = match @name {
+    "M" => 0.45
+    "I" => 0.18
+    else => 0.38
+  }
+
+  depth = if @name == "Q" { 0.45 } else { 0.35 }
+  [-half_width, 0.0, half_width].flat_map(x => {
+    [-0.35, 0.0, depth].map(y => @center + vec2(x, y) * @size)
+  })
+}
+
 // Its points and its cord's width are in the figure's own units.
 pub data Figure {
   origin: Point,  // on the page, in millimeters
@@ -13,6 +30,7 @@ pub data Figure {
   strands: List<Stroke> = [],
   marked: List<Point> = [],  // a piece of cord that's dyed over a strand
   patch: List<Point> = [],
+  letters: List<Letter> = [],  // in alphabetical order
 }
 
 // A gap between the end of one strand and the start of the next, and the cord that runs through it.
@@ -185,4 +203,31 @@ pub fn Figure.is_shaded(self, point: Point) -> Bool {
   sides =
     List.filled_by(@patch.size, i => Segment { from: @patch[i], to: @patch[(i + 1) % @patch.size] })
   sides.count(side => ray.meeting(side) is not none) % 2 == 1
+}
+
+// The letters run from A along the cord in type of 7 points or more. Each is close to its own
+// strand and plainly farther from the others, and touches no strand, gap or letter.
+pub fn Figure.check_letters(self) {
+  expect @letters.map(it => it.name).join("") == "ABCDEFGHIJKLMNOPQRST"[..@strands.size]
+
+  bridges = @gaps().map(gap => {
+    @strands[gap.before].points.last_items(1) + @strands[gap.after].points[..1]
+  })
+
+  rim = @cord_width / 2.0
+  for i, letter in @letters {
+    expect letter.size * @scale >= 7.0 * 25.4 / 72.0
+
+    own = span([letter.center], @strands[i].points) - rim
+    expect own < 0.7 * letter.size
+    for j, strand in @strands {
+      expect span(letter.rim(), strand.points) > rim
+      expect j == i or span([letter.center], strand.points) - rim > 1.2 * own
+    }
+
+    expect bridges.all(bridge => span(letter.rim(), bridge) > rim)
+    for other in @letters[..i] {
+      expect (other.center - letter.center).max_abs_component() > 0.85 * letter.size
+    }
+  }
 }

@@ -4,7 +4,7 @@
 import html
 import vectors { vec2 }
 import ./geometry { Point }
-import ./reader { Figure, Stroke }
+import ./reader { Figure, Letter, Stroke }
 
 // An upright rectangle on the page.
 pub data Area { low: Point, high: Point }
@@ -32,10 +32,14 @@ fn area_of(figure: Figure) -> Area {
   }
 
   rim = vec2(figure.cord_width, figure.cord_width) / 2.0
-  Area {
-    low: figure.origin + (low - rim) * figure.scale,
-    high: figure.origin + (high + rim) * figure.scale,
+  low -= rim
+  high += rim
+  for point in figure.letters.flat_map(letter => letter.rim()) {
+    low = low.min(point)
+    high = high.max(point)
   }
+
+  Area { low: figure.origin + low * figure.scale, high: figure.origin + high * figure.scale }
 }
 
 // A line of text, or a check box, whose words are "[ ]".
@@ -156,6 +160,23 @@ fn Context.label(self, tag: html.Tag, words: Str) -> Label {
   Label { words, area, is_bold: @is_bold }
 }
 
+// A lone letter, in millimeters.
+fn Context.letter(self, tag: html.Tag, name: Str) -> Letter {
+  expect @is_centered and not @is_bold
+
+  size = number(tag, "font-size")
+  center = vec2(number(tag, "x"), number(tag, "y") - 0.35 * size)
+  Letter { name, center: @origin + center * @scale, size: size * @scale }
+}
+
+fn Sheet.figure_nearest(self, spot: Point) -> edit Figure {
+  @figures.min_by(figure => {
+    points = figure.strands.flat_map(strand => strand.points)
+    points.map(point => (figure.origin + point * figure.scale - spot).length()).min()
+      else panic("a figure has no ink")
+  }) else panic("the page has no figure")
+}
+
 const outline_color = "#2b2118"
 
 // Takes the shapes in a figure's group. The patch has to lie under the cords, and the mark on top.
@@ -191,6 +212,7 @@ pub fn read_sheet(svg: Str) -> Sheet {
   :start(root) = tokens[0] else panic("not SVG")
   var sheet = Sheet { size: vec2(millimeters(root, "width"), millimeters(root, "height")) }
   var contexts: List<Context> = [page_context(root, sheet.size)]
+  var letters = List<Letter>()
   for at, token in tokens {
     if token is :end("g") { _ = contexts.pop() }
     :start(tag) = token else continue
@@ -200,6 +222,8 @@ pub fn read_sheet(svg: Str) -> Sheet {
     if tag.name == "g" { contexts.push(context.inside(tag)) }
     if tag.get("class") == "figure" {
       sheet.figures.push(read_figure(context.inside(tag), tag, tags_until("g", tokens[at + 1..])))
+    } else if tag.name == "text" and words_of(tokens[at + 1..]).size == 1 {
+      letters.push(context.letter(tag, words_of(tokens[at + 1..])))
     } else if tag.name == "text" {
       sheet.labels.push(context.label(tag, words_of(tokens[at + 1..])))
     } else if tag.name == "rect" and tag.get("fill") == "none" {
@@ -210,6 +234,12 @@ pub fn read_sheet(svg: Str) -> Sheet {
       // The background would cover whatever came before it.
       expect tag.get("fill") == "white" and sheet.figures.is_empty() and sheet.labels.is_empty()
     }
+  }
+
+  for letter in letters.sorted_by(it => it.name) {
+    edit figure = sheet.figure_nearest(letter.center)
+    center = (letter.center - figure.origin) / figure.scale
+    figure.letters.push(Letter { ..letter, center, size: letter.size / figure.scale })
   }
 
   sheet.figures.sort_with((a, b) => area_of(a).is_read_before(area_of(b)))

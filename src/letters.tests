@@ -1,0 +1,19 @@
+import ./puzzle { Recipe }
+import ./sheet { read_sheet }
+
+test "each letter plainly names its strand, and touches nothing" {
+  set_time_limit(120s)
+  recipe = Recipe { seed: 1, loops: 3, crossings: each(7, 13, 20) }
+  for solved in puzzle.make(recipe).loops {
+    (picture, center) = (solved.picture, vec2(300.0, 400.0))
+    scale = paper.fitting_scale(picture, 340.0)
+    body = [paper.figure(picture, center, scale, paper.plain_cords(picture))]
+      + printed(picture, center, scale, place(picture, scale, 350.0))
+    read_sheet(paper.page("Letters", [], recipe, body)).figures[0].check_letters()
+  }
+}
+
+test "a picture that's too small for its letters is refused" {
+  picture = puzzle.make(Recipe { seed: 1, loops: 2, crossings: 13 }).loops[0].picture
+  expect place(picture, paper.fitting_scale(picture, 100.0), 200.0) fails TooCrowded {}
+}
