@@ -2,7 +2,7 @@
 import markup
 import vectors { vec2 }
 import ./answer { Loop, Step }
-import ./coloring { Color, Coloring, color_after }
+import ./coloring { Coloring, color_after }
 import ./knots { Knot }
 import ./moves { Move }
 import ./paper { Shape, body_bottom, body_top, page_width }
@@ -25,13 +25,6 @@ const title_height = 30.0
 
 const moving_color = "#1f9d8a"
 const face_color = "#cdeee8"
-
-// These differ in lightness too, for a gray photocopy or a color-blind reader.
-table ink(color: Color) -> Str {
-  :blue   => "#1b3f9e"
-  :red    => "#f0604d"
-  :yellow => "#fff07a"
-}
 
 table instruction(move: Move) -> Str {
   :untwist(_)       => "Untwist the curl."
@@ -80,7 +73,7 @@ fn section(number: Int, solved: Loop) -> Section {
 fn coloring_row(picture: Picture, knot: Knot, coloring: Coloring) -> Row {
   strands = picture.strands().map(strand => {
     color = color_after(coloring, picture.diagram.passes[strand.first_edge])
-    Shape.cord(strand.points, ink(color))
+    Shape.cord(strand.points, paper.ink(color))
   })
 
   side = row_height - 14.0

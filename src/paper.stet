@@ -1,5 +1,6 @@
-// The parts that the puzzle's and the key's SVG pages are made of.
+// The parts that the SVG pages are made of.
 import markup
+import ./coloring { Color }
 import ./gaps
 import ./geometry { Point, bounding_square }
 import ./picture { Picture, cord_width }
@@ -13,6 +14,13 @@ pub const body_top = 100.0
 pub const body_bottom = 976.0
 
 pub const rope_color = "#e9c893"
+
+// These differ in lightness too, for a gray photocopy or a color-blind reader.
+pub table ink(color: Color) -> Str {
+  :blue   => "#1b3f9e"
+  :red    => "#f0604d"
+  :yellow => "#fff07a"
+}
 
 // The footer says how the page was made, so that a puzzle can be matched with its key.
 pub fn page(title: Str, intro: [Str], recipe: Recipe, body: [Html]) -> Text {
@@ -87,6 +95,14 @@ fn drawn(shape: Shape, width: F64) -> Html {
 
 pub fn plain_cords(picture: Picture) -> List<Shape> {
   picture.strands().map(strand => Shape.cord(strand.points, rope_color))
+}
+
+// Takes a color for each strand. A blank one is white inside its outline.
+pub fn colored_cords(picture: Picture, colors: [Color?]) -> List<Shape> {
+  strands = picture.strands()
+  List.filled_by(strands.size, i => {
+    Shape.cord(strands[i].points, if colors[i] is some(color) { ink(color) } else { "#ffffff" })
+  })
 }
 
 // The scale at which a picture just fits in a square.

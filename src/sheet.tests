@@ -78,6 +78,16 @@ pub fn Sheet.words_under(self, figure: Figure) -> List<Text> {
   @labels_under(figure).map(label => label.words)
 }
 
+// All the print in a figure's column, down to the next figure or the footer.
+pub fn Sheet.block_under(self, figure: Figure) -> List<Text> {
+  area = area_of(figure)
+  stops = @figures.map(other => area_of(other)) + @labels.last_items(1).map(footer => footer.area)
+  next = stops.first_where(it => it.low.y > area.high.y) else panic("no footer")
+  @labels
+    .filter(it => it.area.shares_column(area) and area.high.y < it.area.low.y < next.low.y)
+    .map(label => label.words)
+}
+
 pub fn Sheet.words_beside(self, figure: Figure) -> List<Text> {
   area = area_of(figure)
   @labels.filter(label => label.area.shares_row(area)).map(label => label.words)

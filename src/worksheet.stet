@@ -37,10 +37,16 @@ pub fn page(recipe: Recipe, pictures: [Picture]) -> Text {
     body.push(
       paper.figure(picture, center, min(scales[i], largest_scale), paper.plain_cords(picture))
     )
-    body.push(paper.heading(center.x - 102.0, baseline, 16, "{i + 1}."))
-    body.push(paper.checkbox(center.x - 70.0, baseline, "knot"))
-    body.push(paper.checkbox(center.x - 10.0, baseline, "just a tangle"))
+    body.extend(number_and_boxes(i + 1, center.x, baseline))
   }
 
   paper.page("Knot or Just a Tangle?", intro, recipe, body)
+}
+
+pub fn number_and_boxes(number: Int, middle: F64, baseline: F64) -> List<Html> {
+  [
+    paper.heading(middle - 102.0, baseline, 16, "{number}."),
+    paper.checkbox(middle - 70.0, baseline, "knot"),
+    paper.checkbox(middle - 10.0, baseline, "just a tangle"),
+  ]
 }

@@ -1,0 +1,73 @@
+// Lays out lettered loops four to a page, each with a few lines of print under it.
+import markup
+import vectors { vec2 }
+import ./coloring { Color }
+import ./forcing { Colors, Step }
+import ./geometry { Point }
+import ./letters
+import ./paper { body_bottom, body_top, page_width }
+import ./picture { Picture }
+import ./puzzle { Recipe }
+import ./worksheet
+
+pub data Card { picture: Picture, colors: Colors, lines: List<Text> }
+
+const card_width = page_width / 2.0
+const card_height = (body_bottom - body_top) / 2.0
+const heading_height = 24.0
+const line_height = 14.0
+const steps_per_line = 6
+
+pub fn pages(title: Str, intro: [Str], recipe: Recipe, cards: [Card]) -> List<Text> {
+  most_lines = cards.map(card => card.lines.size).max() else panic("a puzzle has loops")
+  side = min(card_width - 2.0, card_height - heading_height - line_height * F64(most_lines))
+
+  bodies = List
+    .filled_by(cards.size, i => {
+      top = vec2(card_width * (F64(i % 2) + 0.5), body_top + card_height * F64(i % 4 / 2))
+      drawn(cards[i], i + 1, top, side)
+    })
+    .chunks(4)
+    .map(four => four.flatten())
+
+  List.filled_by(bodies.size, i => {
+    paper.page("{title}, page {i + 1} of {bodies.size}", intro, recipe, bodies[i])
+  })
+}
+
+// The picture and its letters fill a square of this `side`, which hangs from `top`.
+fn drawn(card: Card, number: Int, top: Point, side: F64) -> List<Html> {
+  picture = card.picture
+  center = top + vec2(0.0, side / 2.0)
+  scale = paper.fitting_scale(picture, side - 6.0)
+  spots = letters.place(picture, scale, side)
+
+  var shapes = List<Html>()
+  shapes.push(paper.figure(picture, center, scale, paper.colored_cords(picture, card.colors)))
+  shapes.extend(letters.printed(picture, center, scale, spots))
+
+  baseline = top.y + side + 14.0
+  shapes.extend(worksheet.number_and_boxes(number, top.x, baseline))
+  for i, line in card.lines {
+    y = baseline + 2.0 + line_height * F64(i + 1)
+    shapes.push(paper.centered(paper.text(top.x, y, 11, line)))
+  }
+
+  shapes
+}
+
+// As in "Start: A blue, D red, F yellow."
+pub fn start_lines(start: [Color?]) -> List<Text> {
+  var given = List<Step>()
+  for strand, each in start {
+    if each is some(color) { given.push(Step { strand, color }) }
+  }
+
+  listed("Start", given)
+}
+
+pub fn listed(label: Str, steps: [Step]) -> List<Text> {
+  items = steps.map(step => "{letters.name(step.strand)} {step.color.name}")
+  lines = items.chunks(steps_per_line).map(line => line.join(", "))
+  "{label}: {lines.join(",\n")}.".lines().map(line => Text(line))
+}
