@@ -3,14 +3,20 @@ import markup
 import vectors { vec2 }
 import ./coloring { Color }
 import ./forcing { Colors, Step }
-import ./geometry { Point }
+import ./geometry { Circle, Point }
 import ./letters
 import ./paper { body_bottom, body_top, page_width }
-import ./picture { Picture }
+import ./picture { Picture, cord_width }
 import ./puzzle { Recipe }
 import ./worksheet
 
-pub data Card { picture: Picture, colors: Colors, lines: List<Text> }
+pub data Card {
+  picture: Picture,
+  colors: Colors,
+  lines: List<Text>,
+  verdict: Text? = none,  // printed in place of the boxes
+  ringed: Size? = none,   // the number of a crossing
+}
 
 const card_width = page_width / 2.0
 const card_height = (body_bottom - body_top) / 2.0
@@ -42,18 +48,36 @@ fn drawn(card: Card, number: Int, top: Point, side: F64) -> List<Html> {
   scale = paper.fitting_scale(picture, side - 6.0)
   spots = letters.place(picture, scale, side)
 
+  // A ring lies under the cords, so that it hides nothing.
   var shapes = List<Html>()
+  if card.ringed is some(crossing) {
+    ring = ring_around(picture.gap_at(crossing), spots)
+    shapes.push(paper.ring(paper.on_page(picture, center, scale, ring.center), ring.radius * scale))
+  }
+
   shapes.push(paper.figure(picture, center, scale, paper.colored_cords(picture, card.colors)))
   shapes.extend(letters.printed(picture, center, scale, spots))
 
   baseline = top.y + side + 14.0
-  shapes.extend(worksheet.number_and_boxes(number, top.x, baseline))
+  if card.verdict is some(verdict) {
+    shapes.push(paper.centered(paper.heading(top.x, baseline, 16, "{number}. {verdict}")))
+  } else {
+    shapes.extend(worksheet.number_and_boxes(number, top.x, baseline))
+  }
+
   for i, line in card.lines {
     y = baseline + 2.0 + line_height * F64(i + 1)
     shapes.push(paper.centered(paper.text(top.x, y, 11, line)))
   }
 
   shapes
+}
+
+// It stops short of the letters, which all lie outside the gap's own circle.
+fn ring_around(gap: Circle, spots: [Circle]) -> Circle {
+  var radius = gap.radius + cord_width
+  for spot in spots { radius = min(radius, spot.distance_to(gap.center)) }
+  Circle { ..gap, radius }
 }
 
 // As in "Start: A blue, D red, F yellow."

@@ -74,3 +74,15 @@ pub fn after(start: [Color?], steps: [Step]) -> Colors {
 pub fn filled_in(crossings: [Crossing], start: [Color?]) -> Colors {
   after(start, forced_steps(crossings, start))
 }
+
+// The forced steps, up to and including the first that makes a clash.
+pub fn steps_until_clash(crossings: [Crossing], start: [Color?]) -> List<Step> {
+  var colors = copy start, steps = List<Step>()
+  for step in forced_steps(crossings, start) {
+    if crossings.any(crossing => crossing.clashes(colors)) { break }
+    colors[step.strand] = step.color
+    steps.push(step)
+  }
+
+  steps
+}

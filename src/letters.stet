@@ -22,9 +22,8 @@ pub fn name(strand: Size) -> Char { Char(u8('A' + strand)) }
 
 // Prints the letters for a figure that has this center and scale.
 pub fn printed(picture: Picture, center: Point, scale: F64, letters: [Circle]) -> List<Html> {
-  middle = bounding_square(picture.points()).center
   List.filled_by(letters.size, strand => {
-    spot = center + (letters[strand].center - middle) * scale
+    spot = paper.on_page(picture, center, scale, letters[strand].center)
     paper.capital(spot, letters[strand].radius * scale / radius_per_size, name(strand))
   })
 }

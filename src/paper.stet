@@ -67,6 +67,11 @@ pub fn checkbox(x: F64, y: F64, label: Str) -> Html {
   Html.join([box, text(x + 16.0, y, 13, label)])
 }
 
+// All of its ink is within the radius.
+pub fn ring(center: Point, radius: F64) -> Html {
+  "<circle cx='{number(center.x)}' cy='{number(center.y)}' r='{number(radius - 1.0)}' fill='none' stroke='#0b7a3e' stroke-width='2'/>\n"
+}
+
 // A part of a figure, with its color.
 pub type Shape =
   | cord(List<Point>, Text)   // a piece of cord with a dark outline
@@ -108,6 +113,11 @@ pub fn colored_cords(picture: Picture, colors: [Color?]) -> List<Shape> {
 // The scale at which a picture just fits in a square.
 pub fn fitting_scale(picture: Picture, side: F64) -> F64 {
   side / (bounding_square(picture.points()).side + cord_width)
+}
+
+// Where a picture's point is printed, in a figure that has this center and scale.
+pub fn on_page(picture: Picture, center: Point, scale: F64, point: Point) -> Point {
+  center + (point - bounding_square(picture.points()).center) * scale
 }
 
 // Puts shapes that are in a picture's own units on the page, with the picture's center at `center`.

@@ -21,13 +21,19 @@ fn panels(page: Sheet) -> List<Panel> {
   })
 }
 
+// What has to be true of a page of any kind.
+pub fn check_page(seed: Int, loops: Int, crossings: Int, page: Sheet) {
+  page.check_layout()
+  for figure in page.figures { check_legible(figure) }
+  expect page.labels.last()?.words == "Seed {seed}, {loops} loops, {crossings} crossings each"
+}
+
 // Takes the key's pages in order, and then the puzzle.
 pub fn proofread(seed: Int, loops: Int, crossings: Int, files: [Text]) {
   pages = files.map(svg => read_sheet(svg))
   for page in pages {
-    page.check_layout()
-    for figure in page.figures { check_legible(figure) }
-    expect page.labels.last()?.words == "Seed {seed}, {loops} loops, {crossings} crossings each"
+    check_page(seed, loops, crossings, page)
+    expect page.figures.all(figure => figure.letters.is_empty() and figure.rings.is_empty())
   }
 
   (puzzle, key) = (pages[pages.size - 1], pages[..pages.size - 1])

@@ -1,7 +1,7 @@
 // Reads a figure as a person would: from its ink alone, by following each cord across its gaps.
 import vectors { vec2 }
 import ./diagram { Diagram, Face, Pass }
-import ./geometry { Point, Segment, distance }
+import ./geometry { Circle, Point, Segment, distance }
 
 pub data Stroke { points: List<Point>, color: Text }
 
@@ -31,6 +31,7 @@ pub data Figure {
   marked: List<Point> = [],  // a piece of cord that's dyed over a strand
   patch: List<Point> = [],
   letters: List<Letter> = [],  // in alphabetical order
+  rings: List<Circle> = [],
 }
 
 // A gap between the end of one strand and the start of the next, and the cord that runs through it.
@@ -205,15 +206,17 @@ pub fn Figure.is_shaded(self, point: Point) -> Bool {
   sides.count(side => ray.meeting(side) is not none) % 2 == 1
 }
 
+// The two ends that face each other across a gap.
+pub fn Figure.bridge(self, gap: Gap) -> List<Point> {
+  @strands[gap.before].points.last_items(1) + @strands[gap.after].points[..1]
+}
+
 // The letters run from A along the cord in type of 7 points or more. Each is close to its own
 // strand and plainly farther from the others, and touches no strand, gap or letter.
 pub fn Figure.check_letters(self) {
   expect @letters.map(it => it.name).join("") == "ABCDEFGHIJKLMNOPQRST"[..@strands.size]
 
-  bridges = @gaps().map(gap => {
-    @strands[gap.before].points.last_items(1) + @strands[gap.after].points[..1]
-  })
-
+  bridges = @gaps().map(gap => @bridge(gap))
   rim = @cord_width / 2.0
   for i, letter in @letters {
     expect letter.size * @scale >= 7.0 * 25.4 / 72.0

@@ -3,7 +3,7 @@
 // move or hide something.
 import html
 import vectors { vec2 }
-import ./geometry { Point }
+import ./geometry { Circle, Point }
 import ./reader { Figure, Letter, Stroke }
 
 // An upright rectangle on the page.
@@ -113,6 +113,7 @@ table known_attributes(element: Str) -> Str {
   "text"     => "x y font-size"
   "rect"     => "x y width height rx fill stroke"
   "line"     => "x2 y1 y2 stroke"
+  "circle"   => "cx cy r fill stroke stroke-width"
   "polyline" => "points stroke stroke-width"
   "polygon"  => "points fill"
   else       => panic("an unknown element")
@@ -179,6 +180,16 @@ fn Context.letter(self, tag: html.Tag, name: Str) -> Letter {
   Letter { name, center: @origin + center * @scale, size: size * @scale }
 }
 
+// The outside of a ring, in millimeters.
+fn Context.ring(self, tag: html.Tag) -> Circle {
+  expect tag.get("fill") == "none"
+
+  Circle {
+    center: @origin + vec2(number(tag, "cx"), number(tag, "cy")) * @scale,
+    radius: (number(tag, "r") + number(tag, "stroke-width") / 2.0) * @scale,
+  }
+}
+
 fn Sheet.figure_nearest(self, spot: Point) -> edit Figure {
   @figures.min_by(figure => {
     points = figure.strands.flat_map(strand => strand.points)
@@ -222,7 +233,7 @@ pub fn read_sheet(svg: Str) -> Sheet {
   :start(root) = tokens[0] else panic("not SVG")
   var sheet = Sheet { size: vec2(millimeters(root, "width"), millimeters(root, "height")) }
   var contexts: List<Context> = [page_context(root, sheet.size)]
-  var letters = List<Letter>()
+  var letters = List<Letter>(), rings = List<Circle>()
   for at, token in tokens {
     if token is :end("g") { _ = contexts.pop() }
     :start(tag) = token else continue
@@ -236,6 +247,8 @@ pub fn read_sheet(svg: Str) -> Sheet {
       letters.push(context.letter(tag, words_of(tokens[at + 1..])))
     } else if tag.name == "text" {
       sheet.labels.push(context.label(tag, words_of(tokens[at + 1..])))
+    } else if tag.name == "circle" {
+      rings.push(context.ring(tag))
     } else if tag.name == "rect" and tag.get("fill") == "none" {
       corner = vec2(number(tag, "x"), number(tag, "y"))
       area = context.area(corner, vec2(number(tag, "width"), number(tag, "height")))
@@ -250,6 +263,12 @@ pub fn read_sheet(svg: Str) -> Sheet {
     edit figure = sheet.figure_nearest(letter.center)
     center = (letter.center - figure.origin) / figure.scale
     figure.letters.push(Letter { ..letter, center, size: letter.size / figure.scale })
+  }
+
+  for ring in rings {
+    edit figure = sheet.figure_nearest(ring.center)
+    center = (ring.center - figure.origin) / figure.scale
+    figure.rings.push(Circle { center, radius: ring.radius / figure.scale })
   }
 
   sheet.figures.sort_with((a, b) => area_of(a).is_read_before(area_of(b)))
