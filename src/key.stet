@@ -23,7 +23,6 @@ const frame_side = frame_width - 22.0
 const row_height = 202.0
 const title_height = 30.0
 
-const moving_color = "#1f9d8a"
 const face_color = "#cdeee8"
 
 table instruction(move: Move) -> Str {
@@ -146,7 +145,7 @@ fn frame_shapes(frame: Frame) -> List<Shape> {
   moving = picture.visible_between(edges[0], picture.diagram.next(edges[0]))
   [Shape.patch(picture.outline(face), face_color)]
     + paper.plain_cords(picture)
-    + [Shape.dye(moving, moving_color)]
+    + [Shape.dye(moving, paper.moving_color)]
 }
 
 // Fills each page with rows. A section that runs on to another page has its title there again.

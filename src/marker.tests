@@ -22,7 +22,9 @@ table color_name(ink: Str) -> Str {
   else      => panic("an unknown ink")
 }
 
-fn colors_of(figure: Figure) -> List<Text> { figure.strands.map(it => Text(color_name(it.color))) }
+pub fn colors_of(figure: Figure) -> List<Text> {
+  figure.strands.map(it => Text(color_name(it.color)))
+}
 
 fn given(figure: Figure) -> List<Text> { colors_of(figure).filter(it => it != "white").sorted() }
 

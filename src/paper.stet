@@ -14,6 +14,7 @@ pub const body_top = 100.0
 pub const body_bottom = 976.0
 
 pub const rope_color = "#e9c893"
+pub const moving_color = "#1f9d8a"
 
 // These differ in lightness too, for a gray photocopy or a color-blind reader.
 pub table ink(color: Color) -> Str {
@@ -123,12 +124,16 @@ pub fn on_page(picture: Picture, center: Point, scale: F64, point: Point) -> Poi
 // Puts shapes that are in a picture's own units on the page, with the picture's center at `center`.
 // Fails if its gaps can't be made wide enough to see at this scale.
 pub fn figure(picture: Picture, center: Point, scale: F64, shapes: [Shape]) -> Html {
+  figure_at(center - bounding_square(picture.points()).center * scale, scale, shapes)
+}
+
+// Like `figure`, with the shapes' own origin at `shift`.
+pub fn figure_at(shift: Point, scale: F64, shapes: [Shape]) -> Html {
   // The gaps are measured with the same rounded numbers that are printed.
   printed_scale = (scale * 10_000.0).round() / 10_000.0
   cords = shapes.filter_map(shape => if shape is :cord(points, _) { rounded(points) } else { none })
   width = gaps.printed_width(gaps.narrowest_span(cords), printed_scale * millimeters_per_unit)
 
-  shift = center - bounding_square(picture.points()).center * scale
   """
     <g class="figure" transform="translate({number(shift.x)} {number(shift.y)}) scale({printed_scale.to_fixed(4)})" fill="none" stroke-linecap="round" stroke-linejoin="round">
     {Html.join(shapes.map(shape => drawn(shape, width)))}</g>

@@ -92,6 +92,18 @@ pub fn Figure.narrowest_gap(self) -> F64? {
   spans.min().map(it => (it - @cord_width) * @scale)
 }
 
+// The least blank paper between two strands, in millimeters, even if they don't make a loop.
+pub fn Figure.least_between_strands(self) -> F64 {
+  var least = F64.infinity()
+  for i, strand in @strands {
+    for j, other in @strands {
+      if i != j { least = min(least, span(strand.points, other.points)) }
+    }
+  }
+
+  (least - @cord_width) * @scale
+}
+
 // Leaves out the cord that leads straight away from the first point.
 fn span_to_itself(line: [Point]) -> F64 {
   away = line.find_where(point => distance(point, line[0]) > 90.0) else line.size
