@@ -3,7 +3,9 @@ import server/scenarios {
   CommandResult, check_concurrent, power_loss, read_file, run_command, write_file,
 }
 import ./knots { Knot }
-import ./proofreader { proofread }
+import ./marker { Findings, mark }
+import ./proofreader { check_page, proofread }
+import ./sheet { Sheet, read_sheet }
 
 fn with_tool(scene: fn()) {
   scenarios.run(main, autostart: false, files: [("taken", "a file")], scene)
@@ -141,4 +143,68 @@ test "the key calls each of the knots by its right name" with scenarios {
 test "the most crowded page has gaps that can be seen in print" with scenarios {
   set_time_limit(300s)
   with_tool(() => proofread(14, 12, 20, saved_pages(14, 12, 20)))
+}
+
+fn saved_sheets(paths: Str, kind: Str) -> List<Sheet> {
+  paths.lines()
+    .filter(path => path.contains(kind))
+    .map(path => { read_sheet(read_file(path) else panic("not saved")) })
+}
+
+test "a pupil who has only the printed pages can prove each knot, and no tangle" with scenarios {
+  set_time_limit(300s)
+  cases: List<(Int, Int, Int, Int, List<Int>, Int, List<Int>)> = [
+    (1, 6, 10, 3, [4, 2], 3, [3, 4, 5]),
+    (5, 2, 7, 1, [2], 2, [1]),
+    (3, 4, 9, 2, [4], 3, [3, 4]),
+    (3, 5, 9, 3, [4, 1], 3, [2, 4, 5]),
+    (7, 12, 8, 6, [4, 4, 4], 2, [1, 2, 3, 6, 8]),
+    (2, 2, 20, 2, [2], 3, [1]),
+  ]
+  (seed, loops, crossings, key_pages, per_page, in_each_start, without_clash) = cases[each(0..6)]
+  names = List.filled_by(key_pages, i => "key-0{i + 1}")
+    + List.filled_by(per_page.size, i => "worked-0{i + 1}")
+    + ["lesson"]
+    + List.filled_by(per_page.size, i => "color-0{i + 1}")
+    + ["puzzle"]
+  paths = names.map(name => "out/knots-{seed}-{loops}x{crossings}-{name}.svg\n").join("")
+
+  with_tool(() => {
+    expect run_command("out --lesson --seed {seed} --loops {loops} --crossings {crossings}")
+      == CommandResult { stdout: paths }
+
+    (answers, posed) = (saved_sheets(paths, "worked"), saved_sheets(paths, "color"))
+    for page in answers + posed { check_page(seed, loops, crossings, page) }
+    expect mark(saved_sheets(paths, "puzzle")[0], saved_sheets(paths, "key"), answers, posed)
+      == Findings { per_page, in_each_start, without_clash }
+  })
+}
+
+test "a lesson leaves the puzzle and key as they are, and is the same each time" with scenarios {
+  option = each("", "--lesson")
+  with_tool(() => {
+    paths = run_command("first --seed 5 {small} {option}").stdout.lines()
+    expect paths.size >= 2 and run_command("--lesson again --seed 5 {small}").exit_code == 0
+    for path in paths {
+      expect read_file(path) is some(svg) and read_file(path.replace("first/", "again/")) == svg
+    }
+  })
+}
+
+test "whichever page can't be saved, pupils get none before the teacher has all" with scenarios {
+  paths =
+    ["key-01", "worked-01", "lesson", "color-01", "puzzle"].map(it => "out/knots-5-2x7-{it}.svg")
+  blocked = each(0..5)
+  scenarios.run(main, autostart: false, files: [("{paths[blocked]}/in the way", "")], () => {
+    result = run_command("out --seed 5 {small} --lesson")
+    expect result.exit_code == 1 and result.stdout == ""
+    for i, path in paths { expect (read_file(path) is not none) == (i < blocked) }
+  })
+}
+
+test "a lesson for too many loops is refused" with scenarios {
+  with_tool(() => {
+    result = run_command("out --lesson --loops 13")
+    expect result.exit_code == 2 and result.stdout == "" and result.stderr.contains("--loops")
+  })
 }

@@ -1,4 +1,3 @@
-import ./paper
 import ./sheet { read_sheet }
 
 fn pictures_for(recipe: Recipe) -> List<Picture> { puzzle.make(recipe).loops.map(it => it.picture) }

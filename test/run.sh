@@ -20,3 +20,17 @@ check_files usual.txt
 "$PROGRAM" largest --seed 18446744073709551615 --loops 12 --crossings 20 > largest.txt
 check_files largest.txt
 test "$(grep -c 'class="figure"' largest/*-puzzle.svg)" = 12
+
+# Its lesson adds seven pages, and leaves the others as they were.
+"$PROGRAM" lesson --seed 18446744073709551615 --loops 12 --crossings 20 --lesson > lesson.txt
+check_files lesson.txt
+test "$(wc -l < lesson.txt)" -eq "$(($(wc -l < largest.txt) + 7))"
+for path in largest/*; do cmp "$path" "lesson/${path#largest/}"; done
+
+# No mix of colors suits all of this puzzle's knots, so nothing is saved.
+status=0
+"$PROGRAM" none --seed 4320 --loops 12 --crossings 20 --lesson > none.txt 2> why.txt || status=$?
+test "$status" = 1
+test ! -s none.txt
+test ! -e none
+grep -qx "knots: the loops can't all start with the same colors with seed 4320, so try another" why.txt
