@@ -17,7 +17,7 @@ pub fn draw(tangle: Tangle) -> Picture? {
   claim if result is some(picture) { picture.diagram == tangle.diagram }
 
   if tangle.diagram.passes.is_empty() { return circle() }
-  Picture.of(tangle.diagram, turned_to_fit_square(smoothed(settled(tangle))))
+  Picture.of(tangle.diagram, turned_to_fit_square(smoothed(try settled(tangle))))
 }
 
 // Like `draw`, for the tangle that one move has left. Its crossings stay near where they were in
@@ -29,13 +29,13 @@ pub fn draw_after(before: Picture, tangle: Tangle) -> Picture? {
   earlier: List<Size> = tangle.diagram.passes.map(
     pass => before.diagram.passes.find(pass) else panic("a move adds no crossings")
   )
-  necklace = lined_up(settled(tangle), before, earlier)
+  necklace = lined_up(try settled(tangle), before, earlier)
   anchors = List.filled_by(earlier.size, at => Anchor {
     bead: necklace.bead_at(necklace.passes[at]),
     point: before.point_past(earlier[at], 0.0) / link_length,
   })
 
-  Picture.of(tangle.diagram, smoothed(relaxed(necklace, rounds / 2, anchors)))
+  Picture.of(tangle.diagram, smoothed(try relaxed(necklace, rounds / 2, anchors)))
     else Picture.of(tangle.diagram, smoothed(necklace))
 }
 
@@ -66,7 +66,7 @@ fn circle() -> Picture? {
   Picture.of(Diagram.circle(), points)
 }
 
-fn settled(tangle: Tangle) -> Necklace {
+fn settled(tangle: Tangle) -> Necklace? {
   radius = 2.0 + 2.2 * F64(tangle.diagram.crossing_count()).sqrt()
   relaxed(first_placing(tangle, radius), rounds)
 }

@@ -27,7 +27,7 @@ test "nearly every scrambled loop settles into a legible picture" {
 test "as a necklace settles, no cords cross and no face turns inside out" {
   var rng = random.new(each(0..3))
   start = scrambled(edit rng)
-  necklace = relaxed(first_placing(start, 10.0), each(1, 5, 20))
+  necklace = relaxed(first_placing(start, 10.0), each(1, 5, 20)) else panic("it collapsed")
   expect not necklace.has_stray_crossing()
   expect necklace.area(start.outer_face()) < 0.0
   expect start.inner_faces().all(face => necklace.area(face) > 0.0)

@@ -45,3 +45,8 @@ test "a look that nothing has ends in a failure, and not a hang" {
   look = Look { crossings: 2, curls: 0, overlaps: 0, weave: 4 }
   expect new_loop(false, look, [], edit rng) fails GaveUp {}
 }
+
+test "a loop whose cord collapses as it settles is passed over" {
+  set_time_limit(120s)
+  expect make(Recipe { seed: 11414, loops: 12, crossings: 14 }).loops.size == 12
+}

@@ -25,9 +25,13 @@ const steps_per_round = 15
 // A spring that draws a crossing's bead toward a point.
 pub data Anchor { bead: Size, point: Point }
 
-pub fn relaxed(take start: Necklace, rounds: Int, anchors: [Anchor] = []) -> Necklace {
+// Very rarely a link shrinks to nothing, and the forces on it aren't numbers. Then this returns
+// none. Preventing that sooner could give an old seed other loops.
+pub fn relaxed(take start: Necklace, rounds: Int, anchors: [Anchor] = []) -> Necklace? {
   var necklace = start
   for _ in 0..rounds {
+    if necklace.beads.any(bead => bead.x.is_nan() or bead.y.is_nan()) { return none }
+
     respaced = evenly_spaced(necklace)
     if not respaced.has_stray_crossing() { necklace = respaced }
 
