@@ -1,5 +1,7 @@
 // Coloring as a pupil does it: a strand at a time, wherever the rule leaves no choice. Strands are
 // numbered along the cord, from the one that begins at the diagram's first underpass.
+part any_order
+
 import ./coloring { Color, third }
 import ./diagram { Diagram, Pass }
 
@@ -35,6 +37,8 @@ pub fn Crossing.strands(self) -> List<Size> {
 
 // The step that the rule forces, if just one of the strands is blank.
 pub fn Crossing.forced(self, colors: [Color?]) -> Step? {
+  claim if result is some(step) { is_forced_at(self, colors, step) }
+
   match (colors[@over], colors[@under_in], colors[@under_out]) {
     (none, some(a), some(b)) => Step { strand: @over, color: third(a, b) }
     (some(a), none, some(b)) => Step { strand: @under_in, color: third(a, b) }
@@ -49,14 +53,20 @@ pub fn Crossing.forced(self, colors: [Color?]) -> Step? {
 
 // Whether it's fully colored, with exactly two colors.
 pub fn Crossing.clashes(self, colors: [Color?]) -> Bool {
+  claim result == is_clash(self, colors)
+
   (colors[@over], colors[@under_in], colors[@under_out]) is (some(a), some(b), some(c))
     and third(a, b) != c
 }
 
 // Goes on past any clash, until nothing is forced. Of the strands on offer, it takes the first.
 pub fn forced_steps(crossings: [Crossing], start: [Color?]) -> List<Step> {
+  claim are_forced(crossings, start, result)
+
   var colors = copy start, steps = List<Step>()
   loop {
+    invariant are_forced(crossings, start, steps) and colors == reached(start, steps)
+
     offered = crossings.filter_map(crossing => crossing.forced(colors))
     step = offered.min_by(it => it.strand) else return steps
     colors[step.strand] = step.color
@@ -65,8 +75,15 @@ pub fn forced_steps(crossings: [Crossing], start: [Color?]) -> List<Step> {
 }
 
 pub fn after(start: [Color?], steps: [Step]) -> Colors {
+  claim result == reached(start, steps)
+
   var colors = copy start
-  for step in steps { colors[step.strand] = step.color }
+  for at, step in steps {
+    invariant colors == reached(start, steps[..at])
+
+    colors[step.strand] = step.color
+  }
+
   colors
 }
 
