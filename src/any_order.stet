@@ -117,6 +117,8 @@ pub proof fn orders_agree(crossings: [Crossing], start: [Color?], known: [Step],
   start_is_kept(crossings, start, steps)
   if not can_go_on(crossings, colors) { misses_nothing(crossings, start, known, colors) }
   if not has_clash(crossings, end) { stays_within(crossings, start, steps, end) }
+
+  // If these steps had finished with no clash, the known ones would have too.
   if is_full(colors) and not has_clash(crossings, colors) {
     stays_within(crossings, start, known, colors)
   }

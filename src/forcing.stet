@@ -78,11 +78,7 @@ pub fn after(start: [Color?], steps: [Step]) -> Colors {
   claim result == reached(start, steps)
 
   var colors = copy start
-  for at, step in steps {
-    invariant colors == reached(start, steps[..at])
-
-    colors[step.strand] = step.color
-  }
+  for step in steps { colors[step.strand] = step.color }
 
   colors
 }
