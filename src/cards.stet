@@ -41,7 +41,7 @@ pub fn pages(title: Str, intro: [Str], recipe: Recipe, cards: [Card]) -> List<Te
   })
 }
 
-// The picture and its letters fill a square of this `side`, which hangs from `top`.
+// The picture, its letters and any ring keep to a square of this `side`, which hangs from `top`.
 fn drawn(card: Card, number: Int, top: Point, side: F64) -> List<Html> {
   picture = card.picture
   center = top + vec2(0.0, side / 2.0)
@@ -52,7 +52,9 @@ fn drawn(card: Card, number: Int, top: Point, side: F64) -> List<Html> {
   var shapes = List<Html>()
   if card.ringed is some(crossing) {
     ring = ring_around(picture.gap_at(crossing), spots)
-    shapes.push(paper.ring(paper.on_page(picture, center, scale, ring.center), ring.radius * scale))
+    middle = paper.on_page(picture, center, scale, ring.center)
+    room = side / 2.0 - (middle - center).max_abs_component()
+    shapes.push(paper.ring(middle, min(ring.radius * scale, room)))
   }
 
   shapes.push(paper.figure(picture, center, scale, paper.colored_cords(picture, card.colors)))

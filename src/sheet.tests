@@ -34,7 +34,11 @@ fn area_of(figure: Figure) -> Area {
   rim = vec2(figure.cord_width, figure.cord_width) / 2.0
   low -= rim
   high += rim
-  for point in figure.letters.flat_map(letter => letter.rim()) {
+  ring_corners = figure.rings.flat_map(ring => {
+    [-ring.radius, ring.radius].map(way => ring.center + vec2(way, way))
+  })
+
+  for point in figure.letters.flat_map(letter => letter.rim()) + ring_corners {
     low = low.min(point)
     high = high.max(point)
   }
