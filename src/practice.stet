@@ -5,7 +5,7 @@ import ./picture { Picture }
 import ./puzzle { Recipe }
 
 const intro: List<Str> = [
-  "Find a crossing with just one blank strand. Color it so that the crossing shows one color or all three.",
+  "Where a crossing has just one blank strand, color that strand so the crossing shows one color or all three.",
   "If you color every strand with no clash, it's a knot. A clash proves nothing: try untangling that loop.",
 ]
 

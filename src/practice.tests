@@ -1,3 +1,4 @@
+import ./geometry
 import ./sheet { read_sheet }
 
 fn pictures_for(recipe: Recipe) -> List<Picture> { puzzle.make(recipe).loops.map(it => it.picture) }
@@ -17,6 +18,10 @@ test "loops go four to a page, with their numbers, boxes and starts, and no hint
         == pictures[number - 1].strands().map(strand => strand.points.map(it => it.map(F64.round)))
       expect figure.strands.map(it => it.color).join(" ")
         == "#1b3f9e #ffffff #ffffff #f0604d #ffffff #fff07a #ffffff"
+
+      // It fills nearly half of the page's width, or is as tall as that.
+      inked = geometry.bounding_square(figure.strands.flat_map(it => it.points)).side
+      expect (inked + figure.cord_width) * figure.scale > 0.47 * printed.size.x
       expect printed.block_under(figure).join(" ")
         == "{number}. [ ] knot [ ] just a tangle Start: A blue, D red, F yellow."
     }
