@@ -51,4 +51,7 @@
   two strands there forces the other to match it.
 - All of a puzzle's starts have the same numbers of blue, red and yellow strands, and the total is the
   fewest that works for the whole puzzle. The same options always give the same starts.
+- Ties between starts are broken by lot. The key always makes a knot's last strand blue, and uses
+  yellow before red, so a tangle's start is made to lead that way too, where one can.
+- Of the strands that are forced, a worked page takes the first in letter order.
 - A worked tangle stops at the first step that makes a clash, and one clashing crossing is ringed.

@@ -8,6 +8,7 @@ all three.
     stet build -o tmp/knots
     tmp/knots tmp/pages
     tmp/knots tmp/pages --seed 7 --loops 12 --crossings 8
+    tmp/knots tmp/pages --lesson
 
 It saves the puzzle and the key's pages in the folder as SVG, and lists them, with names such as
 `knots-7-12x8-puzzle.svg` and `knots-7-12x8-key-01.svg`. Print them from a browser, on A4 or Letter.
@@ -17,8 +18,24 @@ It saves the puzzle and the key's pages in the folder as SVG, and lists them, wi
 | `--loops` | how many loops are on the page, from 2 to 12 | 6 |
 | `--crossings` | how many crossings each has, from 7 to 20. More is harder | 10 |
 | `--seed` | makes the same puzzle again. It's printed at the foot of each page | a new one |
+| `--lesson` | also saves a lesson, coloring pages and worked pages | off |
 
 The usual page takes under a second, and the largest about five.
+
+## The lesson
+With `--lesson`, pupils can prove a knot themselves. The puzzle and key stay the same, and there are
+three more kinds of page.
+
+| Name ends in | For | What's on it |
+|-|-|-|
+| `lesson.svg` | pupils | The three moves, the coloring rule, and a trefoil colored a strand at a time |
+| `color-01.svg` onward | pupils | The puzzle's loops, four to a page, with lettered strands to color |
+| `worked-01.svg` onward | you | Each loop's answer and steps, up to a full coloring or a ringed clash |
+
+Each loop has a *start* of a few colored strands. Where just one of a crossing's strands is blank, the
+rule forces its color, so nobody has to guess. A knot ends in the key's coloring. A tangle ends in a
+*clash*, which is a fully colored crossing with exactly two colors. All of a puzzle's starts have the
+same number of each color, and as few strands as that allows.
 
 ## Limits
 A seed always keeps its loops, so these three stay as they are.
@@ -29,6 +46,10 @@ A seed always keeps its loops, so these three stay as they are.
   lopsided loops knots, is right about 80% of the time with 7 crossings, and 65% from 10 up.
 - **Loops repeat at 7 crossings.** Half of those pages have no curls, and only 23 different loops
   have been seen on them, so they come up again from sheet to sheet.
+
+**A few puzzles can't have a lesson,** because no one mix of colors suits all of their knots. Then
+`--lesson` saves nothing and asks for another seed. That happened for 1 of about 170 puzzles of the
+largest size (seed 4320), and for none of over 1,000 with fewer crossings.
 
 ## How it works
 A loop starts as a circle, or as a trefoil, granny, square or stevedore knot. It's scrambled with
@@ -48,6 +69,11 @@ made.
 - A page has both knots and tangles, and about a third or more of each.
 - No two loops on a page have the same fingerprint, which is how repeats are spotted. That a loop
   keeps its fingerprint when it's mirrored or read from another place is only tested.
+- From a loop's start, forced steps in any order never get stuck. On a knot they keep to the key's
+  coloring, with no clash, until it's complete. On a tangle they can go on until there's a clash
+  (src/exercise.stet). One order is checked on every run, and it's proved that this settles all the
+  others. Working out which strands meet at each crossing, and which has which of the key's colors,
+  is only tested.
 
 It's also **proved** that no page is saved until all have been made, or after another has failed to
 save. The command does nothing to files but make its folder and save pages.
@@ -64,18 +90,33 @@ save. The command does nothing to files but make its folder and save pages.
 - Each figure is measured at the size that it's printed. Its gaps have to be 0.3 mm or more, with
   its cord drawn thinner if need be, but no thinner than 0.5 mm. The width is proved to meet both
   limits for what was measured. The measuring is only tested, and assumes printing at full size.
+- Each start has two colors or more and leaves a blank at every crossing, and its forced steps reach
+  every strand.
+- Each letter is clear of the other letters and the gaps, and every other strand is at least 1.2
+  times as far from its center as its own.
 
 **Only tested:**
 - That the SVG shows all this. A test reads the saved pages of six recipes, one of the largest size,
   by where their ink falls. It checks each step, coloring, heading, caption, count and gap, and that
   nothing overlaps or runs off the page. The width of text is estimated, since fonts vary.
+- That the coloring and worked pages show it too. A test reads those of nine recipes, one of the
+  largest size. It checks each letter, start, step and ring, and colors each loop in 20 random
+  orders. Another reads the lesson's pictures and captions.
+- That a puzzle's starts have the same mix of colors, and that no fewer strands would do. A slow model
+  tries every smaller start for six recipes.
+- That pupils' pages treat knots and tangles alike. They're drawn from the pictures and starts alone.
+  Starts are drawn by lot, and where it can, a tangle's copies the key's habits, such as a blue last
+  strand. In a trial on 9,000 loops, a program that learned from the starts' letters and colors
+  guessed 52% to 57% of the answers.
 - That each number and its boxes are under the right loop, for every count of loops.
 - That scrambling and the allowed moves keep a knot's type, and that the key prints the right name
   for a knot. Tests compare Jones polynomials with published ones, up to 13 crossings.
 - That a seed gives the loops that it always has, so a key can be made long after its puzzle.
   test/same_pages.sh has a record of 16 recipes, and would miss a change that touched only others.
+  test/same_starts.sh does the same for the starts of five.
 - That a crash, a power cut or a failing disk leaves no puzzle without its whole key, that two runs
   can share a folder, and that other files in it are left alone.
+- That the key and the worked pages are saved before any page for pupils.
 - That no part of a loop hangs by two cords, other than a curl.
-- That a page can always be filled. If not, the command saves nothing and asks for another seed. No
-  such seed is known, so no test sees that message.
+- That a page can always be filled and lettered. If not, the command saves nothing and asks for
+  another seed. No such seed is known, so no test sees that message.
