@@ -1,11 +1,11 @@
 # Notes
 
 ## Open questions about the spec
-- **What should `--lesson` do when no starts meet all of the rules?** Two knots on a page can be
-  colored so differently in the key that no counts of blue, red and yellow suit both, as with
-  `--seed 4320 --loops 12 --crossings 20`. The run then saves nothing, asks for another seed and
-  exits with 1. Letting a start lead to the key's coloring with its colors exchanged would give more
-  room, but the ticket says "exactly".
+- **What should `--width` do when a puzzle is too crowded to read at that width?** The ticket allows
+  any width from 120 mm, but rule 4 says that I can see which cord is on top. A small copy of 12
+  loops with about 14 crossings or more may have no room for both a clear gap and a cord, as with
+  `--seed 14 --loops 12 --crossings 20 --width 128`. The run then saves nothing, asks for a larger
+  width or a simpler puzzle, and exits with 1. Allowing cords under 0.5 mm would let it be saved.
 
 ## Rules that must always hold
 1. Every loop that the key calls unknotted comes with twists, overlaps and slides that can each be
@@ -22,11 +22,16 @@
    reach the key's coloring, and on a tangle they reach a clash.
 8. Nothing on a pupil's page treats knots and tangles differently.
 9. A run that's cut short leaves no new page for pupils without all of my pages for it.
+10. A copy shows the puzzle's own loops in the same order, so one key serves both.
+11. Every other page is byte for byte the same, with or without `--width`.
 
 ## Other rules
 - Only knots that can be three-colored are used. So on these pages a loop that can't be colored is
   always a plain loop, which isn't true of loops in general.
-- A clear gap is 0.3 mm or more on each side of the cord on top.
+- A clear gap is 0.3 mm or more on each side of the cord on top, and a cord is 0.5 mm wide or more.
+  That holds on a copy too, at its own size.
+- A copy is the puzzle page, reduced or enlarged as a whole. The one difference is that a reduced
+  copy's cords are drawn thinner where its gaps need that.
 - Pages carry no version.
 - About a third to two thirds of a page's loops are knots, and there's always one of each kind. So on
   a page of two, either answer settles the other.
@@ -37,8 +42,8 @@
   It needn't be the shortest. A plain loop that would need more than that isn't used.
 - A file's name and each page's footer give the seed and both counts. Running the same options again
   replaces those files with the same pages, and no other file is touched.
-- Pages are saved and listed in this order: the key, the worked pages, the lesson, the coloring pages
-  and the puzzle. The key and the puzzle have the same bytes with or without `--lesson`.
+- Pages are saved and listed in this order: the key, the worked pages, the lesson, the coloring pages,
+  the puzzle and its copy. The key and the puzzle have the same bytes with or without `--lesson`.
 - The exit code is 2 for a wrong option, and 1 if the pages couldn't be made or saved.
 - The lesson uses none of the puzzle's loops.
 - Coloring and worked pages have four loops each, in order. A last page with fewer draws them no
@@ -51,6 +56,8 @@
   two strands there forces the other to match it.
 - All of a puzzle's starts have the same numbers of blue, red and yellow strands, and the total is the
   fewest that works for the whole puzzle. The same options always give the same starts.
+- When no starts meet all of the rules, `--lesson` saves nothing, asks for another seed and exits
+  with 1.
 - Ties between starts are broken by lot. The key always makes a knot's last strand blue, and uses
   yellow before red, so a tangle's start is made to lead that way too, where one can.
 - Of the strands that are forced, a worked page takes the first in letter order.
