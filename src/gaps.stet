@@ -8,7 +8,7 @@ import ./picture { cord_width }
 const least_gap = 0.3
 const least_cord = 0.5
 
-// A figure can't be printed legibly at its size. No recipe is known to end this way.
+// A figure can't be printed legibly at its size. That's only known to happen on a reduced page.
 pub data TooCrowded {}
 
 // Pieces of cord that are this far apart don't crowd each other.

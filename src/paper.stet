@@ -6,9 +6,15 @@ import ./geometry { Point, bounding_square }
 import ./picture { Picture, cord_width }
 import ./puzzle { Recipe }
 
-// A unit is about a quarter of a millimeter, so a page fits within the margins of both A4 and
-// Letter. The exact size follows from the width and the view box in `page`.
-const millimeters_per_unit = 190.0 / 776.0
+// How wide a page is printed, in millimeters. The usual width fits within the margins of both A4
+// and Letter.
+pub type PrintWidth = Int where 120 <= it <= 280
+pub const usual_width: PrintWidth = 190
+
+// A page has the same units at every width. At the usual one, a unit is about a quarter of a
+// millimeter.
+const view_width = 776
+const view_height = 1000
 pub const page_width = 760.0
 pub const body_top = 100.0
 pub const body_bottom = 976.0
@@ -23,14 +29,32 @@ pub table ink(color: Color) -> Str {
   :yellow => "#fff07a"
 }
 
+// How tall a page is printed, in tenths of a millimeter.
+fn height_in_tenths(width: PrintWidth) -> Int {
+  // It's within half a tenth of width * 250 / 190.
+  claim (result * 190 - width * 2500).abs() <= 95
+
+  // The page is never so short that its contents shrink to fit, and their gaps with them.
+  claim result * view_width >= 10 * width * view_height
+
+  (width * 2500 + 95) / 190
+}
+
 // The footer says how the page was made, so that a puzzle can be matched with its key.
-pub fn page(title: Str, intro: [Str], recipe: Recipe, body: [Html]) -> Text {
+pub fn page(
+  title: Str,
+  intro: [Str],
+  recipe: Recipe,
+  body: [Html],
+  width: PrintWidth = usual_width,
+) -> Text {
+  height = F64(height_in_tenths(width)) / 10.0
   lines = List.filled_by(intro.size, i => text(0.0, 56.0 + 18.0 * F64(i), 13, intro[i]))
   footer = "Seed {recipe.seed}, {recipe.loops} loops, {recipe.crossings} crossings each"
   svg: Html = """
-    <svg xmlns="http://www.w3.org/2000/svg" width="190mm" height="250mm" viewBox="-8 0 776 1000" font-family="Georgia, 'Liberation Serif', serif" fill="#2b2118">
+    <svg xmlns="http://www.w3.org/2000/svg" width="{width}mm" height="{height}mm" viewBox="-8 0 {view_width} {view_height}" font-family="Georgia, 'Liberation Serif', serif" fill="#2b2118">
     <title>{title}</title>
-    <rect x="-8" width="776" height="1000" fill="white"/>
+    <rect x="-8" width="{view_width}" height="{view_height}" fill="white"/>
     {heading(0.0, 32.0, 28, title)}{lines}{Html.join(body)}{text(0.0, 994.0, 10, footer)}</svg>
 
     """
@@ -122,13 +146,27 @@ pub fn on_page(picture: Picture, center: Point, scale: F64, point: Point) -> Poi
 }
 
 // Puts shapes that are in a picture's own units on the page, with the picture's center at `center`.
-// Fails if its gaps can't be made wide enough to see at this scale.
-pub fn figure(picture: Picture, center: Point, scale: F64, shapes: [Shape]) -> Html {
-  figure_at(center - bounding_square(picture.points()).center * scale, scale, shapes)
+// Fails if its gaps can't be made wide enough to see at this scale, on a page of this width.
+pub fn figure(
+  picture: Picture,
+  center: Point,
+  scale: F64,
+  shapes: [Shape],
+  print_width: PrintWidth = usual_width,
+) -> Html {
+  figure_at(center - bounding_square(picture.points()).center * scale, scale, shapes, print_width)
 }
 
 // Like `figure`, with the shapes' own origin at `shift`.
-pub fn figure_at(shift: Point, scale: F64, shapes: [Shape]) -> Html {
+pub fn figure_at(
+  shift: Point,
+  scale: F64,
+  shapes: [Shape],
+  print_width: PrintWidth = usual_width,
+) -> Html {
+  // An enlarged page keeps the usual page's cords, since its gaps only grow.
+  millimeters_per_unit = F64(min(print_width, usual_width)) / F64(view_width)
+
   // The gaps are measured with the same rounded numbers that are printed.
   printed_scale = (scale * 10_000.0).round() / 10_000.0
   cords = shapes.filter_map(shape => if shape is :cord(points, _) { rounded(points) } else { none })

@@ -1,6 +1,6 @@
 // Checks a puzzle and its key as a careful teacher would, with only the printed pages to go on.
 import ./diagram { Diagram, Side }
-import ./geometry
+import ./geometry { Point }
 import ./jones { knot_name }
 import ./moves { Move }
 import ./reader { Figure }
@@ -66,6 +66,42 @@ pub fn proofread(seed: Int, loops: Int, crossings: Int, files: [Text]) {
       == "Knotted: {knots.join(", ")}. Just tangled: {tangles.join(", ")}."
   }
 }
+
+// The copy is the puzzle with everything in the same place, and can be read at its own size. A cord
+// may be thinner, but only if a reduced copy's gaps need that.
+pub fn check_copy(puzzle: Sheet, resized: Sheet) {
+  ratio = resized.size.x / puzzle.size.x
+  expect resized.labels.size == puzzle.labels.size and resized.figures.size == puzzle.figures.size
+
+  for i, label in resized.labels {
+    original = puzzle.labels[i]
+    expect label.words == original.words and label.is_bold == original.is_bold
+    expect is_same_place(label.area.low, original.area.low * ratio)
+    expect is_same_place(label.area.high, original.area.high * ratio)
+  }
+
+  for i, figure in resized.figures {
+    original = puzzle.figures[i]
+    expect is_same_place(figure.origin, original.origin * ratio)
+    expect (figure.scale / original.scale - ratio).abs() < 1e-9
+    expect Figure {
+      ..figure,
+      origin: original.origin,
+      scale: original.scale,
+      cord_width: original.cord_width,
+    } == original
+
+    check_legible(figure)
+    if figure.cord_width != original.cord_width {
+      expect ratio < 1.0 and figure.cord_width < original.cord_width
+      expect Figure { ..figure, cord_width: figure.cord_width + 1.0 }.narrowest_gap() is some(gap)
+        and gap < 0.3
+    }
+  }
+}
+
+// A page's height is rounded by up to 0.05 mm, which moves what's centered on it by half of that.
+fn is_same_place(a: Point, b: Point) -> Bool { geometry.distance(a, b) <= 0.025 }
 
 // These sizes are in millimeters.
 fn check_legible(figure: Figure) {

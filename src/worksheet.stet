@@ -1,7 +1,7 @@
 // The page that the reader gets.
 import markup
 import vectors { vec2 }
-import ./paper { body_bottom, body_top, page_width }
+import ./paper { PrintWidth, body_bottom, body_top, page_width }
 import ./picture { Picture }
 import ./puzzle { LoopCount, Recipe }
 
@@ -17,7 +17,11 @@ table column_count(loops: LoopCount) -> Int {
 }
 
 // This is given the pictures alone, so that it can't give an answer away.
-pub fn page(recipe: Recipe, pictures: [Picture]) -> Text {
+pub fn page(
+  recipe: Recipe,
+  pictures: [Picture],
+  print_width: PrintWidth = paper.usual_width,
+) -> Text {
   require pictures.size == recipe.loops
 
   columns = column_count(recipe.loops)
@@ -34,13 +38,12 @@ pub fn page(recipe: Recipe, pictures: [Picture]) -> Text {
     center =
       vec2(width * (F64(i % columns) + 0.5), body_top + height * (F64(i / columns) + 0.5) - 16.0)
     baseline = center.y + side / 2.0 + 22.0
-    body.push(
-      paper.figure(picture, center, min(scales[i], largest_scale), paper.plain_cords(picture))
-    )
+    scale = min(scales[i], largest_scale)
+    body.push(paper.figure(picture, center, scale, paper.plain_cords(picture), print_width))
     body.extend(number_and_boxes(i + 1, center.x, baseline))
   }
 
-  paper.page("Knot or Just a Tangle?", intro, recipe, body)
+  paper.page("Knot or Just a Tangle?", intro, recipe, body, print_width)
 }
 
 pub fn number_and_boxes(number: Int, middle: F64, baseline: F64) -> List<Html> {

@@ -1,3 +1,5 @@
+import ./gaps { TooCrowded }
+import ./proofreader { check_copy }
 import ./sheet { read_sheet }
 
 test "on a page of any size, each loop has its own number and boxes under it, and no hint" {
@@ -19,4 +21,30 @@ test "on a page of any size, each loop has its own number and boxes under it, an
     // The only other words are the title, the two lines below it and the footer.
     expect printed.labels.size == 5 * loops + 4
   }
+}
+
+test "at another width it's the same page, with gaps that can still be seen" {
+  set_time_limit(120s)
+  recipe = Recipe { seed: 7, loops: 12, crossings: 8 }
+  pictures = puzzle.make(recipe).loops.map(it => it.picture)
+  usual = read_sheet(page(recipe, pictures))
+  for (width, height) in [(120, 157.9), (128, 168.4), (190, 250.0), (277, 364.5), (280, 368.4)] {
+    resized = read_sheet(page(recipe, pictures, width))
+    expect resized.size == vec2(F64(width), height)
+    check_copy(usual, resized)
+
+    // Reducing this page as it stands would make some of its gaps too narrow.
+    expect resized.figures.any(figure => figure.cord_width < 40.0) == (width < 190)
+  }
+}
+
+test "a crowded page is refused just where it's too small to read, and is enlarged as it stands" {
+  set_time_limit(300s)
+  recipe = Recipe { seed: 14, loops: 12, crossings: 20 }
+  pictures = puzzle.make(recipe).loops.map(it => it.picture)
+  usual = read_sheet(page(recipe, pictures))
+  expect usual.figures.any(figure => figure.cord_width < 40.0)
+
+  for width in [120, 128, 143] { expect page(recipe, pictures, width) fails TooCrowded {} }
+  for width in [144, 280] { check_copy(usual, read_sheet(page(recipe, pictures, width))) }
 }
