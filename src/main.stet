@@ -1,10 +1,11 @@
-// knots FOLDER [--seed N] [--loops N] [--crossings N] [--lesson]
+// knots FOLDER [--seed N] [--loops N] [--crossings N] [--lesson] [--width MM]
 import cli
 import io
 import system
 import ./gaps
 import ./key
 import ./lesson
+import ./paper { PrintWidth }
 import ./practice
 import ./puzzle { CrossingCount, LoopCount, Recipe }
 import ./starts
@@ -22,9 +23,10 @@ data Options {
   loops: LoopCount = 6,           // how many loops are on the page
   crossings: CrossingCount = 10,  // how many crossings each loop has
   lesson: Bool,                   // also save a lesson, pages to color and worked pages
+  width: PrintWidth?,             // also save a copy of the puzzle that's MM millimeters wide
 }
 
-Options is cli.Cli { folder as "FOLDER" }
+Options is cli.Cli { folder as "FOLDER", width as "--width MM" }
 
 // A seed that's chosen for the user is short enough to copy from a printed page.
 const fresh_seeds = 1_000_000
@@ -38,9 +40,12 @@ fn numbered(recipe: Recipe, kind: Str, pages: [Text]) -> List<(Text, Text)> {
   List.filled_by(pages.size, i => (file_name(recipe, "{kind}-{(i + 1).zero_pad(2)}"), pages[i]))
 }
 
+// The puzzle can be read at its usual width, but not at this one.
+data TooNarrow { width: PrintWidth }
+
 // The name and contents of each file. The teacher's pages come first, so that a run that's cut
 // short leaves no page for pupils without all of them.
-fn files_for(recipe: Recipe, has_lesson: Bool) -> List<(Text, Text)> {
+fn files_for(recipe: Recipe, has_lesson: Bool, copy_width: PrintWidth?) -> List<(Text, Text)> {
   made = puzzle.make(recipe)
   var files = numbered(recipe, "key", key.pages(made))
   if has_lesson {
@@ -51,9 +56,16 @@ fn files_for(recipe: Recipe, has_lesson: Bool) -> List<(Text, Text)> {
     files += numbered(recipe, "color", practice.pages(recipe, posed))
   }
 
-  files.push(
-    (file_name(recipe, "puzzle"), worksheet.page(recipe, made.loops.map(it => it.picture)))
-  )
+  pictures = made.loops.map(it => it.picture)
+  files.push((file_name(recipe, "puzzle"), worksheet.page(recipe, pictures)))
+  if copy_width is some(width) {
+    resized = worksheet.page(recipe, pictures, width) catch gaps.TooCrowded(_) {
+      fail TooNarrow { width }
+    }
+
+    files.push((file_name(recipe, "puzzle-{width}mm"), resized))
+  }
+
   files
 }
 
@@ -67,10 +79,14 @@ fn main() -> u8 {
   seed = options.seed else u64(Random.below(fresh_seeds))
   recipe = Recipe { seed, loops: options.loops, crossings: options.crossings }
 
-  files = files_for(recipe, options.lesson) catch e {
+  files = files_for(recipe, options.lesson, options.width) catch e {
     problem: LogLine = match e {
       puzzle.GaveUp(_) | gaps.TooCrowded(_) => "couldn't fill the page"
       starts.NoCommonMix(_) => "the loops can't all start with the same colors"
+      TooNarrow(narrow) => return io.report(
+        1,
+        "knots: the crossings would be too small to read at {narrow.width} mm with seed {seed}, so try a larger --width, or fewer loops or crossings",
+      )
     }
 
     return io.report(1, "knots: {problem} with seed {seed}, so try another")

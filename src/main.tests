@@ -2,9 +2,10 @@
 import server/scenarios {
   CommandResult, check_concurrent, power_loss, read_file, run_command, write_file,
 }
+import vectors { vec2 }
 import ./knots { Knot }
 import ./marker { Findings, mark }
-import ./proofreader { check_page, proofread }
+import ./proofreader { check_copy, check_page, proofread }
 import ./sheet { Sheet, read_sheet }
 
 fn with_tool(scene: fn()) {
@@ -206,5 +207,75 @@ test "a lesson for too many loops is refused" with scenarios {
   with_tool(() => {
     result = run_command("out --lesson --loops 13")
     expect result.exit_code == 2 and result.stdout == "" and result.stderr.contains("--loops")
+  })
+}
+
+test "a copy of the puzzle is saved last, at the width that was asked for" with scenarios {
+  set_time_limit(300s)
+  three_keys: List<Text> = ["key-01", "key-02", "key-03"]
+  cases: List<(Text, Text, List<Text>, Int, F64)> = [
+    ("out --seed 1 --width 128", "1-6x10", three_keys, 128, 168.4),
+    ("out --seed 1 --width 190", "1-6x10", three_keys, 190, 250.0),
+    ("--width 120 out --seed 5 {small}", "5-2x7", ["key-01"], 120, 157.9),
+    (
+      "out --seed 3 --loops 4 --crossings 9 --lesson --width 280",
+      "3-4x9",
+      ["key-01", "key-02", "worked-01", "lesson", "color-01"],
+      280,
+      368.4,
+    ),
+    (
+      "out --seed 7 --loops 12 --crossings 8 --width 277",
+      "7-12x8",
+      three_keys + ["key-04", "key-05", "key-06"],
+      277,
+      364.5,
+    ),
+  ]
+  (command, stem, earlier, width, height) = cases[each(0..5)]
+  paths =
+    (earlier + ["puzzle", "puzzle-{width}mm"]).map(name => "out/knots-{stem}-{name}.svg\n").join("")
+
+  with_tool(() => {
+    expect run_command(command) == CommandResult { stdout: paths }
+
+    [original, resized] = saved_sheets(paths, "puzzle") else panic("not two puzzle pages")
+    expect resized.size == vec2(F64(width), height)
+    check_copy(original, resized)
+  })
+}
+
+test "a copy leaves every other page as it is, and copies of other widths alone" with scenarios {
+  set_time_limit(120s)
+  options = "--seed 5 {small} {each("", "--lesson")}"
+  with_tool(() => {
+    paths = run_command("first {options}").stdout.replace("first/", "again/")
+    expect run_command("again {options} --width 277").exit_code == 0
+    write_file("again/knots-5-2x7-puzzle-277mm.svg", "mine")
+
+    expect run_command("again {options} --width 120")
+      == CommandResult { stdout: "{paths}again/knots-5-2x7-puzzle-120mm.svg\n" }
+    expect read_file("again/knots-5-2x7-puzzle-277mm.svg") == "mine"
+    for path in paths.lines() {
+      expect read_file(path) is some(svg) and read_file(path.replace("again/", "first/")) == svg
+    }
+  })
+}
+
+test "whichever page can't be saved, there's no copy without its puzzle and key" with scenarios {
+  paths = ["key-01", "puzzle", "puzzle-128mm"].map(it => "out/knots-5-2x7-{it}.svg")
+  blocked = each(0..3)
+  scenarios.run(main, autostart: false, files: [("{paths[blocked]}/in the way", "")], () => {
+    result = run_command("out --seed 5 {small} --width 128")
+    expect result.exit_code == 1 and result.stdout == ""
+    for i, path in paths { expect (read_file(path) is not none) == (i < blocked) }
+  })
+}
+
+test "a width that isn't a whole number from 120 to 280 is refused" with scenarios {
+  width = each("119", "281", "128.5", "128mm", "-128", "")
+  with_tool(() => {
+    result = run_command("out --seed 1 --width {width}")
+    expect result.exit_code == 2 and result.stdout == "" and result.stderr.contains("--width")
   })
 }

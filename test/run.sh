@@ -27,6 +27,22 @@ check_files lesson.txt
 test "$(wc -l < lesson.txt)" -eq "$(($(wc -l < largest.txt) + 7))"
 for path in largest/*; do cmp "$path" "lesson/${path#largest/}"; done
 
+# Its widest copy adds one page, which differs from the puzzle only in its size.
+"$PROGRAM" wide --seed 18446744073709551615 --loops 12 --crossings 20 --lesson --width 280 > wide.txt
+check_files wide.txt
+test "$(wc -l < wide.txt)" -eq "$(($(wc -l < lesson.txt) + 1))"
+for path in lesson/*; do cmp "$path" "wide/${path#lesson/}"; done
+sed '1s/width="190mm" height="250mm"/width="280mm" height="368.4mm"/' wide/*-puzzle.svg |
+  cmp - wide/*-puzzle-280mm.svg
+
+# This puzzle has no room for both its gaps and its cords on A5, so nothing is saved.
+status=0
+"$PROGRAM" narrow --seed 14 --loops 12 --crossings 20 --width 128 > narrow.txt 2> why.txt || status=$?
+test "$status" = 1
+test ! -s narrow.txt
+test ! -e narrow
+grep -qx "knots: the crossings would be too small to read at 128 mm with seed 14, so try a larger --width, or fewer loops or crossings" why.txt
+
 # No mix of colors suits all of this puzzle's knots, so nothing is saved.
 status=0
 "$PROGRAM" none --seed 4320 --loops 12 --crossings 20 --lesson > none.txt 2> why.txt || status=$?
