@@ -69,6 +69,18 @@ fn files_for(recipe: Recipe, has_lesson: Bool, copy_width: PrintWidth?) -> List<
   files
 }
 
+// A copy adds one file at the end, and changes no other.
+pub proof fn copy_changes_no_other_page(recipe: Recipe, has_lesson: Bool, width: PrintWidth) {
+  claim if files_for(recipe, has_lesson, width) succeeds {
+    files_for(recipe, has_lesson, none) succeeds
+      and is_one_more(files_for(recipe, has_lesson, width), files_for(recipe, has_lesson, none))
+  }
+}
+
+spec fn is_one_more(files: [(Text, Text)], others: [(Text, Text)]) -> Bool {
+  files.size == others.size + 1 and files[..others.size] == others
+}
+
 fn save(folder: Path, files: [(Text, Text)]) {
   io.make_folders(folder)
   for (name, svg) in files { io.save("{folder}/{name}", svg) }
