@@ -2,8 +2,8 @@
 
 ## Open questions about the spec
 - **What should `--width` do when a puzzle is too crowded to read at that width?** The ticket allows
-  any width from 120 mm, but rule 4 says that I can see which cord is on top. A small copy of 12
-  loops with about 14 crossings or more may have no room for both a clear gap and a cord, as with
+  any width from 120 mm, but rule 4 says that I can see which cord is on top. A small copy of 10 to
+  12 loops with about 14 crossings or more may have no room for both a clear gap and a cord, as with
   `--seed 14 --loops 12 --crossings 20 --width 128`. The run then saves nothing, asks for a larger
   width or a simpler puzzle, and exits with 1. Allowing cords under 0.5 mm would let it be saved.
 

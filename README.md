@@ -9,6 +9,7 @@ all three.
     tmp/knots tmp/pages
     tmp/knots tmp/pages --seed 7 --loops 12 --crossings 8
     tmp/knots tmp/pages --lesson
+    tmp/knots tmp/pages --width 128
 
 It saves the puzzle and the key's pages in the folder as SVG, and lists them, with names such as
 `knots-7-12x8-puzzle.svg` and `knots-7-12x8-key-01.svg`. Print them from a browser, on A4 or Letter.
@@ -19,8 +20,18 @@ It saves the puzzle and the key's pages in the folder as SVG, and lists them, wi
 | `--crossings` | how many crossings each has, from 7 to 20. More is harder | 10 |
 | `--seed` | makes the same puzzle again. It's printed at the foot of each page | a new one |
 | `--lesson` | also saves a lesson, coloring pages and worked pages | off |
+| `--width` | also saves a copy of the puzzle that's this many millimeters wide, from 120 to 280 | no copy |
 
 The usual page takes under a second, and the largest about five.
+
+## Other paper sizes
+The pages are 190 mm wide. With `--width`, there's also a copy of the puzzle page at the width that
+you choose: **128 suits A5, and 277 suits A3.** Print it at 100%. It has the same loops in the same
+places, so one key serves both. Its height is its width × 250 / 190, to a tenth of a millimeter.
+
+The copy is listed last, with a name such as `knots-1-6x10-puzzle-128mm.svg`, and copies of other
+widths are left alone. With `--lesson`, only the puzzle is copied. On a small copy, cords may be
+drawn thinner, so that you can still see the gaps.
 
 ## The lesson
 With `--lesson`, pupils can prove a knot themselves. The puzzle and key stay the same, and there are
@@ -51,6 +62,11 @@ A seed always keeps its loops, so these three stay as they are.
 `--lesson` saves nothing and asks for another seed. That happened for 1 of about 170 puzzles of the
 largest size (seed 4320), and for none of over 1,000 with fewer crossings.
 
+**The most crowded puzzles don't fit on A5,** because there's no room for both a 0.3 mm gap and a
+0.5 mm cord. Then `--width` saves nothing, and asks for a larger width, or fewer loops or crossings.
+In trials, every puzzle with up to 9 loops, or up to 12 crossings, fit at 120 mm. Those with 12 loops
+of 20 crossings needed from 129 to 160 mm.
+
 ## How it works
 A loop starts as a circle, or as a trefoil, granny, square or stevedore knot. It's scrambled with
 twists, overlaps and slides (the Reidemeister moves) until it has the same number of crossings,
@@ -78,6 +94,10 @@ made.
 It's also **proved** that no page is saved until all have been made, or after another has failed to
 save. The command does nothing to files but make its folder and save pages.
 
+Of a run with `--width`, it's **proved** that the list of pages to save has one more at its end, and
+that the others have the same names and bytes as without it. The height that's worked out for the copy
+is proved to be right to the nearest tenth of a millimeter.
+
 **Checked on every run**, before anything is saved. It's proved that no loop skips the first three.
 - Each untangling is replayed. Every move has to be legal, add no crossing and lead to the next
   picture, and the last has to leave no crossings.
@@ -90,6 +110,7 @@ save. The command does nothing to files but make its folder and save pages.
 - Each figure is measured at the size that it's printed. Its gaps have to be 0.3 mm or more, with
   its cord drawn thinner if need be, but no thinner than 0.5 mm. The width is proved to meet both
   limits for what was measured. The measuring is only tested, and assumes printing at full size.
+  A reduced copy is measured at its own size, and an enlarged one at 190 mm, since its gaps only grow.
 - Each start has two colors or more and leaves a blank at every crossing, and its forced steps reach
   every strand.
 - Each letter is clear of the other letters and the gaps, and every other strand is at least 1.2
@@ -102,6 +123,9 @@ save. The command does nothing to files but make its folder and save pages.
 - That the coloring and worked pages show it too. A test reads those of nine recipes, one of the
   largest size. It checks each letter, start, step and ring, and colors each loop in 20 random
   orders. Another reads the lesson's pictures and captions.
+- That a copy has the size that you asked for, and shows the puzzle's loops, numbers, boxes and words
+  in the same places. Tests read the copies of six recipes, one of the largest size, and measure
+  their gaps.
 - That a puzzle's starts have the same mix of colors, and that no fewer strands would do. A slow model
   tries every smaller start for six recipes.
 - That pupils' pages treat knots and tangles alike. They're drawn from the pictures and starts alone.
