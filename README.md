@@ -64,8 +64,8 @@ largest size (seed 4320), and for none of over 1,000 with fewer crossings.
 
 **The most crowded puzzles don't fit on A5,** because there's no room for both a 0.3 mm gap and a
 0.5 mm cord. Then `--width` saves nothing, and asks for a larger width, or fewer loops or crossings.
-In trials, every puzzle with up to 9 loops, or up to 12 crossings, fit at 120 mm. Those with 12 loops
-of 20 crossings needed from 129 to 160 mm.
+In trials, every puzzle with up to 9 loops, or up to 10 crossings, fit at 120 mm. So did about 99 in
+100 with 12 loops of 11 or 12 crossings. Those with 12 loops of 20 crossings needed from 129 to 160 mm.
 
 ## How it works
 A loop starts as a circle, or as a trefoil, granny, square or stevedore knot. It's scrambled with
@@ -74,29 +74,32 @@ curls and loose overlaps as the others on its page. Then it's placed on paper an
 like a springy wire.
 
 ## Why you can trust the key
-**Proved**, of the list of crossings that each picture is drawn from. These proofs stop before
-anything is written as SVG, don't cover reading the options, and don't say that a page can always be
-made.
+The program keeps each loop as a list of its crossings, and draws the picture from that list. No proof
+covers reading your options or what the SVG shows, and none says that a page can always be made.
+
+**Proved**, of those lists:
 - A loop that's called a tangle has no valid coloring with more than one color.
 - A loop that's called a knot can't be untangled by untwisting curls, pulling back overlaps and
   sliding, in any order (src/invariance.stet). That it wouldn't help to add twists or overlaps first
   is a standard theorem, which is only tested here.
 - A page has as many loops as you asked for, and each has exactly the crossings that you asked for.
-- A page has both knots and tangles, and about a third or more of each.
-- No two loops on a page have the same fingerprint, which is how repeats are spotted. That a loop
-  keeps its fingerprint when it's mirrored or read from another place is only tested.
+- At least a third of a page's loops are knots, and at least a third are tangles, to the nearest whole
+  loop. So a page of four may have just one of either.
+- No two loops on a page have the same list. That a repeat is also caught when it's mirrored, or listed
+  from another place on the cord, is only tested.
 - From a loop's start, forced steps in any order never get stuck. On a knot they keep to the key's
   coloring, with no clash, until it's complete. On a tangle they can go on until there's a clash
   (src/exercise.stet). One order is checked on every run, and it's proved that this settles all the
   others. Working out which strands meet at each crossing, and which has which of the key's colors,
   is only tested.
 
-It's also **proved** that no page is saved until all have been made, or after another has failed to
-save. The command does nothing to files but make its folder and save pages.
-
-Of a run with `--width`, it's **proved** that the list of pages to save has one more at its end, and
-that the others have the same names and bytes as without it. The height that's worked out for the copy
-is proved to be right to the nearest tenth of a millimeter.
+**Proved**, of saving and copying:
+- No page is saved until all have been made, and saving stops at the first page that fails.
+- The command does nothing to files but make its folder and save pages.
+- `--width` adds one page, which comes last, and the others are made with the same names and bytes as
+  without it. That the added page has a name of its own, and so isn't saved over another, is only
+  tested.
+- The copy's height is worked out correctly, to the nearest tenth of a millimeter.
 
 **Checked on every run**, before anything is saved. It's proved that no loop skips the first three.
 - Each untangling is replayed. Every move has to be legal, add no crossing and lead to the next
@@ -108,9 +111,10 @@ is proved to be right to the nearest tenth of a millimeter.
 - Each picture's crossings are read back from its drawn line, and have to match its list. Cords have
   to cross at about 45 degrees or more, with room for their gaps, and stay apart elsewhere.
 - Each figure is measured at the size that it's printed. Its gaps have to be 0.3 mm or more, with
-  its cord drawn thinner if need be, but no thinner than 0.5 mm. The width is proved to meet both
-  limits for what was measured. The measuring is only tested, and assumes printing at full size.
-  A reduced copy is measured at its own size, and an enlarged one at 190 mm, since its gaps only grow.
+  its cord drawn thinner if need be, but no thinner than 0.5 mm. The thickness that's chosen for the
+  cord is proved to meet both limits, if the measuring is right. The measuring is only tested, and
+  assumes printing at 100%. A reduced copy is measured at its own size, and an enlarged one at 190 mm,
+  since its gaps only grow.
 - Each start has two colors or more and leaves a blank at every crossing, and its forced steps reach
   every strand.
 - Each letter is clear of the other letters and the gaps, and every other strand is at least 1.2
