@@ -5,7 +5,7 @@ import server/scenarios {
 import vectors { vec2 }
 import ./knots { Knot }
 import ./marker { Findings, mark }
-import ./proofreader { check_copy, check_page, proofread }
+import ./proofreader { check_copy, check_page, lightness, proofread }
 import ./sheet { Sheet, read_sheet }
 
 fn with_tool(scene: fn()) {
@@ -178,6 +178,17 @@ test "a pupil who has only the printed pages can prove each knot, and no tangle"
     for page in answers + posed { check_page(seed, loops, crossings, page) }
     expect mark(saved_sheets(paths, "puzzle")[0], saved_sheets(paths, "key"), answers, posed)
       == Findings { per_page, in_each_start, without_clash }
+  })
+}
+
+test "in gray, a start's yellow strand doesn't look blank" with scenarios {
+  set_time_limit(120s)
+  with_tool(() => {
+    page = saved_sheets(run_command("out --seed 1 --lesson").stdout, "color")[0]
+    for figure in page.figures[..2] {
+      expect page.block_under(figure).any(line => line.contains("C yellow"))
+      expect lightness(figure.strands[2].color) <= 255 - 50
+    }
   })
 }
 

@@ -111,7 +111,7 @@ fn check_legible(figure: Figure) {
 }
 
 // How light a color such as "#f0604d" comes out on a gray photocopy, from 0 to 255.
-fn lightness(color: Str) -> Int {
+pub fn lightness(color: Str) -> Int {
   rgb = color.trim_prefix("#").parse_digits(16) else panic("a bad color")
   Int(30 * (rgb >> 16) + 59 * ((rgb >> 8) & 255) + 11 * (rgb & 255)) / 100
 }
