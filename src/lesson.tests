@@ -1,6 +1,7 @@
 import ./geometry { Point }
 import ./jones { knot_name }
 import ./marker { colors_of }
+import ./proofreader { check_in_gray }
 import ./reader { Figure }
 import ./sheet { Sheet, read_sheet }
 
@@ -24,6 +25,10 @@ test "the lesson fits its page, with clear gaps, and only its footer depends on 
   expect printed.labels.last()?.words == "Seed 1, 6 loops, 10 crossings each"
   expect page(Recipe { seed: 5, loops: 2, crossings: 7 })
     == page(recipe).replace("Seed 1, 6 loops, 10", "Seed 5, 2 loops, 7")
+}
+
+test "the lesson's strands can be told apart in gray" {
+  for figure in read_sheet(page(recipe)).figures { check_in_gray(figure) }
 }
 
 test "each move is shown before and after, with the ends of its cords left where they were" {

@@ -187,7 +187,7 @@ test "in gray, a start's yellow strand doesn't look blank" with scenarios {
     page = saved_sheets(run_command("out --seed 1 --lesson").stdout, "color")[0]
     for figure in page.figures[..2] {
       expect page.block_under(figure).any(line => line.contains("C yellow"))
-      expect lightness(figure.strands[2].color) <= 255 - 50
+      expect lightness(figure.strands[2].color) <= 255.0 - 50.0
     }
   })
 }

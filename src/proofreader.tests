@@ -108,20 +108,25 @@ fn check_legible(figure: Figure) {
   expect not figure.has_solid_crossing()
   expect figure.cord_width * figure.scale >= 0.5
   if figure.narrowest_gap() is some(gap) { expect gap >= 0.3 }
+  check_in_gray(figure)
+}
+
+// On a gray photocopy, none of the strands' inks looks like another, or like a blank strand.
+pub fn check_in_gray(figure: Figure) {
+  inks = Set.of(figure.strands.map(strand => strand.color) + ["#ffffff"]).keys()
+  grays = inks.map(ink => lightness(ink)).sorted()
+  for i in 1..grays.size { expect grays[i] - grays[i - 1] >= 50.0 }
 }
 
 // How light a color such as "#f0604d" comes out on a gray photocopy, from 0 to 255.
-pub fn lightness(color: Str) -> Int {
+pub fn lightness(color: Str) -> F64 {
   rgb = color.trim_prefix("#").parse_digits(16) else panic("a bad color")
-  Int(30 * (rgb >> 16) + 59 * ((rgb >> 8) & 255) + 11 * (rgb & 255)) / 100
+  0.30 * F64(rgb >> 16) + 0.59 * F64((rgb >> 8) & 255) + 0.11 * F64(rgb & 255)
 }
 
 fn check_knot(panel: Panel) {
   figure = panel.figure
-  inks = Set.of(figure.strands.map(strand => strand.color)).keys()
-  expect inks.map(ink => lightness(ink)).sorted() is [dark, middle, light]
-    and middle - dark >= 50
-    and light - middle >= 50
+  expect Set.of(figure.strands.map(strand => strand.color)).size == 3
 
   color_counts = figure.gaps().map(gap => {
     Set.of([gap.before, gap.after, gap.over].map(i => figure.strands[i].color)).size
