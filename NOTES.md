@@ -24,6 +24,8 @@
 9. A run that's cut short leaves no new page for pupils without all of my pages for it.
 10. A copy shows the puzzle's own loops in the same order, so one key serves both.
 11. Every other page is byte for byte the same, with or without `--width`.
+12. In gray, I can tell blue, red, yellow and blank strands apart on every page. Any two are at least
+    50 apart in lightness, which is 0.30 × red + 0.59 × green + 0.11 × blue, from 0 to 255.
 
 ## Other rules
 - Only knots that can be three-colored are used. So on these pages a loop that can't be colored is
@@ -32,6 +34,7 @@
   That holds on a copy too, at its own size.
 - A copy is the puzzle page, reduced or enlarged as a whole. The one difference is that a reduced
   copy's cords are drawn thinner where its gaps need that.
+- Each of the three colors is the same on the key, lesson, coloring and worked pages.
 - Pages carry no version.
 - About a third to two thirds of a page's loops are knots, and there's always one of each kind. So on
   a page of two, either answer settles the other.

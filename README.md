@@ -127,6 +127,8 @@ covers reading your options or what the SVG shows, and none says that a page can
 - That the coloring and worked pages show it too. A test reads those of nine recipes, one of the
   largest size. It checks each letter, start, step and ring, and colors each loop in 20 random
   orders. Another reads the lesson's pictures and captions.
+- That blue, red, yellow and blank strands can be told apart on a gray photocopy. On all of the pages
+  above, any two are at least 50 apart in lightness, on a scale from 0 to 255.
 - That a copy has the size that you asked for, and shows the puzzle's loops, numbers, boxes and words
   in the same places. Tests read the copies of six recipes, one of the largest size, and measure
   their gaps.

@@ -17,7 +17,7 @@ fn entries(pages: [Sheet]) -> List<Entry> {
 table color_name(ink: Str) -> Str {
   "#1b3f9e" => "blue"
   "#f0604d" => "red"
-  "#fff07a" => "yellow"
+  "#f0d500" => "yellow"
   "#ffffff" => "white"
   else      => panic("an unknown ink")
 }

@@ -22,11 +22,12 @@ pub const body_bottom = 976.0
 pub const rope_color = "#e9c893"
 pub const moving_color = "#1f9d8a"
 
-// These differ in lightness too, for a gray photocopy or a color-blind reader.
+// For a gray photocopy or a color-blind reader, these are at least 50 apart in lightness, from each
+// other and from a blank strand. Theirs are about 63, 137 and 198, and blank is 255.
 pub table ink(color: Color) -> Str {
   :blue   => "#1b3f9e"
   :red    => "#f0604d"
-  :yellow => "#fff07a"
+  :yellow => "#f0d500"
 }
 
 // How tall a page is printed, in tenths of a millimeter.

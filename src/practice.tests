@@ -17,7 +17,7 @@ test "loops go four to a page, with their numbers, boxes and starts, and no hint
       expect figure.strands.map(it => it.points)
         == pictures[number - 1].strands().map(strand => strand.points.map(it => it.map(F64.round)))
       expect figure.strands.map(it => it.color).join(" ")
-        == "#1b3f9e #ffffff #ffffff #f0604d #ffffff #fff07a #ffffff"
+        == "#1b3f9e #ffffff #ffffff #f0604d #ffffff #f0d500 #ffffff"
 
       // It fills nearly half of the page's width, or is as tall as that.
       inked = geometry.bounding_square(figure.strands.flat_map(it => it.points)).side

@@ -32,22 +32,22 @@ while read -r seed loops crossings old_loops old_pages; do
     status=1
   fi
 done <<'TABLE'
-0      12  7 3863705484  399149538
-7      12  8 2316978230 1178540775
-2      11  9 2866281128 1140135908
-1       6 10  181674228 2424047481
-999999  6 10  183263130 2788207157
-3      10 11 2985853662 1479308660
-4       9 12 4132435767 1797771745
-5       8 13 2141840723 1038989840
-6       7 14 1458156979 3316572808
-8       6 15 1853913547 3530497571
-9       5 16  148838902 1343867826
-10      4 17 1044980877 1267260208
-11      3 18 1631340679 2587252446
-12      2 19 2945469354 2632563397
-14     12 20 2861689431 3927740015
-18446744073709551615  2 10 2732340260  699787581
+0      12  7 3863705484 2047056058
+7      12  8 2316978230 3506275748
+2      11  9 2866281128  889128153
+1       6 10  181674228 1240465940
+999999  6 10  183263130 2386263679
+3      10 11 2985853662 3201240170
+4       9 12 4132435767  413546780
+5       8 13 2141840723 3318263463
+6       7 14 1458156979  268853740
+8       6 15 1853913547 2545046095
+9       5 16  148838902 3269192502
+10      4 17 1044980877 3640278326
+11      3 18 1631340679  193302537
+12      2 19 2945469354 3519545342
+14     12 20 2861689431  164899609
+18446744073709551615  2 10 2732340260  651035343
 TABLE
 
 exit $status
