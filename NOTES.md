@@ -1,11 +1,7 @@
 # Notes
 
 ## Open questions about the spec
-- **What should `--width` do when a puzzle is too crowded to read at that width?** The ticket allows
-  any width from 120 mm, but rule 4 says that I can see which cord is on top. A small copy of 10 to
-  12 loops with about 14 crossings or more may have no room for both a clear gap and a cord, as with
-  `--seed 14 --loops 12 --crossings 20 --width 128`. The run then saves nothing, asks for a larger
-  width or a simpler puzzle, and exits with 1. Allowing cords under 0.5 mm would let it be saved.
+None.
 
 ## Rules that must always hold
 1. Every loop that the key calls unknotted comes with twists, overlaps and slides that can each be
@@ -26,12 +22,18 @@
 11. Every other page is byte for byte the same, with or without `--width`.
 12. In gray, I can tell blue, red, yellow and blank strands apart on every page. Any two are at least
     50 apart in lightness, which is 0.30 × red + 0.59 × green + 0.11 × blue, from 0 to 255.
+13. The width that a refusal names works, and so does every larger one up to 280. No smaller one does.
+14. Every seed keeps its loops, answers and starts, and the puzzle page and its copies stay byte for
+    byte the same.
 
 ## Other rules
 - Only knots that can be three-colored are used. So on these pages a loop that can't be colored is
   always a plain loop, which isn't true of loops in general.
 - A clear gap is 0.3 mm or more on each side of the cord on top, and a cord is 0.5 mm wide or more.
   That holds on a copy too, at its own size.
+- When a copy would be too crowded to read by those limits, the run saves nothing and exits with 1.
+  Its message names the least width that fits, whichever was asked for, with or without `--lesson`.
+  A puzzle that can't be made at all, or can't have its lesson, gets the message for that instead.
 - A copy is the puzzle page, reduced or enlarged as a whole. The one difference is that a reduced
   copy's cords are drawn thinner where its gaps need that.
 - Each of the three colors is the same on the key, lesson, coloring and worked pages.
