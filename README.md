@@ -63,7 +63,10 @@ A seed always keeps its loops, so these three stay as they are.
 largest size (seed 4320), and for none of over 1,000 with fewer crossings.
 
 **The most crowded puzzles don't fit on A5,** because there's no room for both a 0.3 mm gap and a
-0.5 mm cord. Then `--width` saves nothing, and asks for a larger width, or fewer loops or crossings.
+0.5 mm cord. Then `--width` saves nothing, exits with 1, and names the least width that fits:
+
+    knots: the crossings would be too small to read at 128 mm with seed 776522, so try --width 130 or more, or fewer loops or crossings
+
 In trials, every puzzle with up to 9 loops, or up to 10 crossings, fit at 120 mm. So did about 99 in
 100 with 12 loops of 11 or 12 crossings. Those with 12 loops of 20 crossings needed from 129 to 160 mm.
 

@@ -41,7 +41,7 @@ fn numbered(recipe: Recipe, kind: Str, pages: [Text]) -> List<(Text, Text)> {
 }
 
 // The puzzle can be read at its usual width, but not at this one.
-data TooNarrow { width: PrintWidth }
+data TooNarrow { width: PrintWidth, least_width: PrintWidth }
 
 // The name and contents of each file. The teacher's pages come first, so that a run that's cut
 // short leaves no page for pupils without all of them.
@@ -60,7 +60,7 @@ fn files_for(recipe: Recipe, has_lesson: Bool, copy_width: PrintWidth?) -> List<
   files.push((file_name(recipe, "puzzle"), worksheet.page(recipe, pictures)))
   if copy_width is some(width) {
     resized = worksheet.page(recipe, pictures, width) catch gaps.TooCrowded(_) {
-      fail TooNarrow { width }
+      fail TooNarrow { width, least_width: worksheet.least_width(recipe, pictures) }
     }
 
     files.push((file_name(recipe, "puzzle-{width}mm"), resized))
@@ -97,7 +97,7 @@ fn main() -> u8 {
       starts.NoCommonMix(_) => "the loops can't all start with the same colors"
       TooNarrow(narrow) => return io.report(
         1,
-        "knots: the crossings would be too small to read at {narrow.width} mm with seed {seed}, so try a larger --width, or fewer loops or crossings",
+        "knots: the crossings would be too small to read at {narrow.width} mm with seed {seed}, so try --width {narrow.least_width} or more, or fewer loops or crossings",
       )
     }
 

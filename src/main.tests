@@ -152,6 +152,10 @@ fn saved_sheets(paths: Str, kind: Str) -> List<Sheet> {
     .map(path => { read_sheet(read_file(path) else panic("not saved")) })
 }
 
+fn page_names(kind: Str, count: Size) -> List<Text> {
+  List.filled_by(count, i => "{kind}-0{i + 1}")
+}
+
 test "a pupil who has only the printed pages can prove each knot, and no tangle" with scenarios {
   set_time_limit(300s)
   cases: List<(Int, Int, Int, Int, List<Int>, Int, List<Int>)> = [
@@ -163,10 +167,10 @@ test "a pupil who has only the printed pages can prove each knot, and no tangle"
     (2, 2, 20, 2, [2], 3, [1]),
   ]
   (seed, loops, crossings, key_pages, per_page, in_each_start, without_clash) = cases[each(0..6)]
-  names = List.filled_by(key_pages, i => "key-0{i + 1}")
-    + List.filled_by(per_page.size, i => "worked-0{i + 1}")
+  names = page_names("key", key_pages)
+    + page_names("worked", per_page.size)
     + ["lesson"]
-    + List.filled_by(per_page.size, i => "color-0{i + 1}")
+    + page_names("color", per_page.size)
     + ["puzzle"]
   paths = names.map(name => "out/knots-{seed}-{loops}x{crossings}-{name}.svg\n").join("")
 
@@ -227,6 +231,13 @@ test "a copy of the puzzle is saved last, at the width that was asked for" with 
   cases: List<(Text, Text, List<Text>, Int, F64)> = [
     ("out --seed 1 --width 128", "1-6x10", three_keys, 128, 168.4),
     ("out --seed 1 --width 190", "1-6x10", three_keys, 190, 250.0),
+    (
+      "out --seed 1 --loops 6 --crossings 10 --width 128 --lesson",
+      "1-6x10",
+      three_keys + ["worked-01", "worked-02", "lesson", "color-01", "color-02"],
+      128,
+      168.4,
+    ),
     ("--width 120 out --seed 5 {small}", "5-2x7", ["key-01"], 120, 157.9),
     (
       "out --seed 3 --loops 4 --crossings 9 --lesson --width 280",
@@ -242,8 +253,22 @@ test "a copy of the puzzle is saved last, at the width that was asked for" with 
       277,
       364.5,
     ),
+    (
+      "out --seed 776522 --loops 12 --crossings 12 --width 130",
+      "776522-12x12",
+      page_names("key", 7),
+      130,
+      171.1,
+    ),
+    (
+      "out --seed 783047 --loops 12 --crossings 11 --width 122 --lesson",
+      "783047-12x11",
+      page_names("key", 8) + page_names("worked", 3) + ["lesson"] + page_names("color", 3),
+      122,
+      160.5,
+    ),
   ]
-  (command, stem, earlier, width, height) = cases[each(0..5)]
+  (command, stem, earlier, width, height) = cases[each(0..8)]
   paths =
     (earlier + ["puzzle", "puzzle-{width}mm"]).map(name => "out/knots-{stem}-{name}.svg\n").join("")
 
@@ -288,5 +313,22 @@ test "a width that isn't a whole number from 120 to 280 is refused" with scenari
   with_tool(() => {
     result = run_command("out --seed 1 --width {width}")
     expect result.exit_code == 2 and result.stdout == "" and result.stderr.contains("--width")
+  })
+}
+
+test "a copy that's too crowded is refused, with the least width that fits" with scenarios {
+  set_time_limit(300s)
+  (seed, options, width, least) = each(
+    (776522, "--crossings 12", 128, 130),
+    (776522, "--crossings 12", 129, 130),
+    (783047, "--crossings 11 --lesson", 120, 122),
+    (783047, "--crossings 11", 121, 122),
+    (3, "--crossings 15", 120, 134),
+  )
+  with_tool(() => {
+    expect run_command("out --seed {seed} --loops 12 {options} --width {width}") == CommandResult {
+      exit_code: 1,
+      stderr: "knots: the crossings would be too small to read at {width} mm with seed {seed}, so try --width {least} or more, or fewer loops or crossings\n",
+    }
   })
 }

@@ -8,7 +8,9 @@ import ./puzzle { Recipe }
 
 // How wide a page is printed, in millimeters. The usual width fits within the margins of both A4
 // and Letter.
-pub type PrintWidth = Int where 120 <= it <= 280
+pub type PrintWidth = Int where min_width <= it <= max_width
+pub const min_width = 120
+pub const max_width = 280
 pub const usual_width: PrintWidth = 190
 
 // A page has the same units at every width. At the usual one, a unit is about a quarter of a

@@ -1,6 +1,7 @@
 // The page that the reader gets.
 import markup
 import vectors { vec2 }
+import ./gaps { TooCrowded }
 import ./paper { PrintWidth, body_bottom, body_top, page_width }
 import ./picture { Picture }
 import ./puzzle { LoopCount, Recipe }
@@ -44,6 +45,16 @@ pub fn page(
   }
 
   paper.page("Knot or Just a Tangle?", intro, recipe, body, print_width)
+}
+
+// The least width at which the page can be read.
+pub fn least_width(recipe: Recipe, pictures: [Picture]) -> PrintWidth {
+  for width in paper.min_width..=paper.max_width {
+    _ = page(recipe, pictures, width) catch TooCrowded(_) { continue }
+    return width
+  }
+
+  fail TooCrowded {}
 }
 
 pub fn number_and_boxes(number: Int, middle: F64, baseline: F64) -> List<Html> {

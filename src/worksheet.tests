@@ -1,4 +1,3 @@
-import ./gaps { TooCrowded }
 import ./proofreader { check_copy }
 import ./sheet { read_sheet }
 
@@ -27,6 +26,8 @@ test "at another width it's the same page, with gaps that can still be seen" {
   set_time_limit(120s)
   recipe = Recipe { seed: 7, loops: 12, crossings: 8 }
   pictures = puzzle.make(recipe).loops.map(it => it.picture)
+  expect least_width(recipe, pictures) == 120
+
   usual = read_sheet(page(recipe, pictures))
   for (width, height) in [(120, 157.9), (128, 168.4), (190, 250.0), (277, 364.5), (280, 368.4)] {
     resized = read_sheet(page(recipe, pictures, width))
@@ -47,4 +48,18 @@ test "a crowded page is refused just where it's too small to read, and is enlarg
 
   for width in [120, 128, 143] { expect page(recipe, pictures, width) fails TooCrowded {} }
   for width in [144, 280] { check_copy(usual, read_sheet(page(recipe, pictures, width))) }
+}
+
+test "the least width works, and so does every larger one, but no smaller one" {
+  set_time_limit(300s)
+  (recipe, least) = each(
+    (Recipe { seed: 776522, loops: 12, crossings: 12 }, 130),
+    (Recipe { seed: 482800, loops: 9, crossings: 20 }, 121),
+  )
+  pictures = puzzle.make(recipe).loops.map(it => it.picture)
+  expect least_width(recipe, pictures) == least
+  for width in 120..least { expect page(recipe, pictures, width) fails TooCrowded {} }
+  for width in least..=280 {
+    expect page(recipe, pictures, width).contains("width=\"{width}mm\"")
+  }
 }

@@ -41,12 +41,15 @@ status=0
 test "$status" = 1
 test ! -s narrow.txt
 test ! -e narrow
-grep -qx "knots: the crossings would be too small to read at 128 mm with seed 14, so try a larger --width, or fewer loops or crossings" why.txt
+grep -qx "knots: the crossings would be too small to read at 128 mm with seed 14, so try --width 144 or more, or fewer loops or crossings" why.txt
 
-# No mix of colors suits all of this puzzle's knots, so nothing is saved.
-status=0
-"$PROGRAM" none --seed 4320 --loops 12 --crossings 20 --lesson > none.txt 2> why.txt || status=$?
-test "$status" = 1
-test ! -s none.txt
-test ! -e none
-grep -qx "knots: the loops can't all start with the same colors with seed 4320, so try another" why.txt
+# No mix of colors suits all of this puzzle's knots, so nothing is saved. It's also too crowded for
+# 120 mm, but a larger width wouldn't help.
+for width in "" "--width 120"; do
+  status=0
+  "$PROGRAM" none --seed 4320 --loops 12 --crossings 20 --lesson $width > none.txt 2> why.txt || status=$?
+  test "$status" = 1
+  test ! -s none.txt
+  test ! -e none
+  grep -qx "knots: the loops can't all start with the same colors with seed 4320, so try another" why.txt
+done
