@@ -103,6 +103,10 @@ covers reading your options or what the SVG shows, and none says that a page can
   without it. That the added page has a name of its own, and so isn't saved over another, is only
   tested.
 - The copy's height is worked out correctly, to the nearest tenth of a millimeter.
+- The least width that's found for a refused copy does fit, and no smaller one does. That the message
+  prints that width is only tested.
+- A loop's gaps and cord that meet their limits at one size also meet them at any larger size. That a
+  whole copy therefore fits at every larger width, up to 280, is only tested, for two puzzles.
 
 **Checked on every run**, before anything is saved. It's proved that no loop skips the first three.
 - Each untangling is replayed. Every move has to be legal, add no crossing and lead to the next

@@ -30,6 +30,12 @@ pub fn printed_width(span: F64, unit: F64) -> F64 {
   width
 }
 
+// A figure that fits is never refused when it's printed larger.
+pub proof fn larger_fits_too(span: F64, unit: F64, larger: F64) {
+  require 0.0 <= span <= far, 0.001 <= unit <= 1.0, unit <= larger <= 1.0
+  claim if printed_width(span, unit) succeeds { printed_width(span, larger) succeeds }
+}
+
 // How near a strand comes to another, or either of its ends to the rest of it, up to `far`.
 pub fn narrowest_span(strands: [List<Point>]) -> F64 {
   var span = far

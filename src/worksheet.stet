@@ -49,6 +49,12 @@ pub fn page(
 
 // The least width at which the page can be read.
 pub fn least_width(recipe: Recipe, pictures: [Picture]) -> PrintWidth {
+  require pictures.size == recipe.loops
+  claim if succeeds { page(recipe, pictures, result) succeeds }
+  claim every width: PrintWidth {
+    if page(recipe, pictures, width) succeeds { succeeds and result <= width }
+  }
+
   for width in paper.min_width..=paper.max_width {
     _ = page(recipe, pictures, width) catch TooCrowded(_) { continue }
     return width
