@@ -150,7 +150,8 @@ covers reading your options or what the SVG shows, and none says that a page can
   for a knot. Tests compare Jones polynomials with published ones, up to 13 crossings.
 - That a seed gives the loops that it always has, so a key can be made long after its puzzle.
   test/same_pages.sh has a record of 16 recipes, and would miss a change that touched only others.
-  test/same_starts.sh does the same for the starts of five.
+  test/same_starts.sh does the same for the starts of five, and test/same_copies.sh for every byte of
+  six puzzle pages and their copies.
 - That a crash, a power cut or a failing disk leaves no puzzle without its whole key, that two runs
   can share a folder, and that other files in it are left alone.
 - That the key and the worked pages are saved before any page for pupils.
