@@ -51,8 +51,9 @@ same number of each color, and as few strands as that allows.
 ## Limits
 A seed always keeps its loops, so these three stay as they are.
 - **Sheets with one seed share answers.** With the same seed and count of loops, the same numbers are
-  knots on every sheet from 7 to 11 crossings, and likewise from 12 to 20. So use a new seed for each
-  sheet that a class will see.
+  knots on every sheet from 7 to 11 crossings, and likewise from 12 to 20. Sheets with one seed can
+  also share loops, and so their answers, when their counts of loops differ. With `--seed 82`, loops
+  2 and 3 are the same with 6 loops as with 12. So use a new seed for each sheet that a class will see.
 - **Knots tend to be lopsided.** A reader who counts left- and right-handed crossings, and calls the
   lopsided loops knots, is right about 80% of the time with 7 crossings, and 65% from 10 up.
 - **Loops repeat at 7 crossings.** Half of those pages have no curls, and only 23 different loops
@@ -67,8 +68,10 @@ largest size (seed 4320), and for none of over 1,000 with fewer crossings.
 
     knots: the crossings would be too small to read at 128 mm with seed 776522, so try --width 130 or more, or fewer loops or crossings
 
-In trials, every puzzle with up to 9 loops, or up to 10 crossings, fit at 120 mm. So did about 99 in
-100 with 12 loops of 11 or 12 crossings. Those with 12 loops of 20 crossings needed from 129 to 160 mm.
+In trials, nearly every puzzle with up to 9 loops, or up to 10 crossings, fit at 120 mm. But such a
+puzzle can be refused too, and the message then gives the width to use. For example,
+`--seed 482800 --loops 9 --crossings 20` first fits at 121 mm. About 99 in 100 with 12 loops of 11 or
+12 crossings fit at 120 mm. Those with 12 loops of 20 crossings needed from 129 to 160 mm.
 
 ## How it works
 A loop starts as a circle, or as a trefoil, granny, square or stevedore knot. It's scrambled with

@@ -68,3 +68,7 @@ The five items above are still open. These two are smaller.
 2. **Sheets with one seed can share loops even when their counts of loops differ.** With `--seed 82`,
    loops 2 and 3 are the same pictures with 6 loops as with 12. That was 1 of 300 such pairs of sheets.
    README.md's advice to use a new seed for each sheet avoids it.
+
+## Since those reviews
+The owner has settled all seven items. Yellow is darker, a refusal names the least width that fits,
+and the rest are accepted as the limits in README.md.
