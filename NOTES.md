@@ -10,59 +10,46 @@ None.
    each crossing shows one color or all three, and more than one color is used.
 3. No loop could be given both answers.
 4. The picture is the loop that the answer is about, and I can see which cord is on top at every
-   crossing.
+   crossing. On every page and copy, at its own size, a gap is 0.3 mm or more on each side of the cord
+   on top, and a cord is 0.5 mm wide or more.
 5. All the loops on a page have the same number of crossings, so messiness gives nothing away.
 6. The key that I print belongs to the puzzle that I print, even if a later build makes it. The same
-   seed and counts always give the same loops, in the same order.
+   seed and counts always give the same loops in the same order, with the same answers and starts,
+   and the same bytes for the puzzle page and each of its copies.
 7. A pupil who makes only forced steps from a start, in any order, never gets stuck. On a knot they
    reach the key's coloring, and on a tangle they reach a clash.
 8. Nothing on a pupil's page treats knots and tangles differently.
 9. A run that's cut short leaves no new page for pupils without all of my pages for it.
-10. A copy shows the puzzle's own loops in the same order, so one key serves both.
-11. Every other page is byte for byte the same, with or without `--width`.
+10. A copy is the puzzle page, reduced or enlarged as a whole, so one key serves both. The one
+    difference is that a reduced copy's cords are drawn thinner where its gaps need that.
+11. `--lesson` and `--width` only add pages. Every other page has the same bytes with or without them.
 12. In gray, I can tell blue, red, yellow and blank strands apart on every page. Any two are at least
     50 apart in lightness, which is 0.30 × red + 0.59 × green + 0.11 × blue, from 0 to 255.
-13. The width that a refusal names works, and so does every larger one up to 280. No smaller one does.
-14. Every seed keeps its loops, answers and starts, and the puzzle page and its copies stay byte for
-    byte the same.
+13. When a copy would be too crowded for rule 4, the run saves nothing and exits with 1. Its message
+    names the least width that fits, whichever was asked for, with or without `--lesson`. That width
+    works, and so does every larger one up to 280. No smaller one does. A puzzle that can't be made at
+    all, or can't have its lesson, gets the message for that instead.
 
 ## Other rules
 - Only knots that can be three-colored are used. So on these pages a loop that can't be colored is
   always a plain loop, which isn't true of loops in general.
-- A clear gap is 0.3 mm or more on each side of the cord on top, and a cord is 0.5 mm wide or more.
-  That holds on a copy too, at its own size.
-- When a copy would be too crowded to read by those limits, the run saves nothing and exits with 1.
-  Its message names the least width that fits, whichever was asked for, with or without `--lesson`.
-  A puzzle that can't be made at all, or can't have its lesson, gets the message for that instead.
-- A copy is the puzzle page, reduced or enlarged as a whole. The one difference is that a reduced
-  copy's cords are drawn thinner where its gaps need that.
-- Each of the three colors is the same on the key, lesson, coloring and worked pages.
-- Pages carry no version.
-- About a third to two thirds of a page's loops are knots, and there's always one of each kind. So on
-  a page of two, either answer settles the other.
-- The loops on a page also change between over and under equally often, and none has a part that
-  hangs by two cords, other than a curl.
 - With 7 or 8 crossings, every knot is a trefoil. A knot may be either of its mirror images.
-- An untangling never adds a crossing, and never swings a cord around the outside of the picture.
-  It needn't be the shortest. A plain loop that would need more than that isn't used.
-- A file's name and each page's footer give the seed and both counts. Running the same options again
-  replaces those files with the same pages, and no other file is touched.
+- A page of two loops has one of each kind, so either answer settles the other.
+- An untangling never swings a cord around the outside of the picture, and needn't be the shortest. A
+  plain loop that can't be untangled without such a swing, or without adding a crossing, isn't used.
+- Each of the three colors is the same on the key, lesson, coloring and worked pages.
+- Each page's footer gives the seed and both counts. Pages carry no version.
+- Running the same options again replaces that run's files with the same pages.
 - Pages are saved and listed in this order: the key, the worked pages, the lesson, the coloring pages,
-  the puzzle and its copy. The key and the puzzle have the same bytes with or without `--lesson`.
+  the puzzle and its copy.
 - The exit code is 2 for a wrong option, and 1 if the pages couldn't be made or saved.
 - The lesson uses none of the puzzle's loops.
-- Coloring and worked pages have four loops each, in order. A last page with fewer draws them no
-  larger.
+- Worked pages have four loops each, in order, as coloring pages do. A last page with fewer draws them
+  no larger.
 - Strands are lettered from A along the cord, in 7-point type or larger. A letter is beside its own
-  strand, and touches no other letter, strand or gap.
-- A start uses two colors or more, and leaves a blank strand at every crossing. Forced steps from it
-  reach every strand, if you go on past any clash.
+  strand, and touches no strand.
 - A strand that passes over its own end, as at a curl, counts once at that crossing. So either of the
   two strands there forces the other to match it.
-- All of a puzzle's starts have the same numbers of blue, red and yellow strands, and the total is the
-  fewest that works for the whole puzzle. The same options always give the same starts.
-- When no starts meet all of the rules, `--lesson` saves nothing, asks for another seed and exits
-  with 1.
 - Ties between starts are broken by lot. The key always makes a knot's last strand blue, and uses
   yellow before red, so a tangle's start is made to lead that way too, where one can.
 - Of the strands that are forced, a worked page takes the first in letter order.
