@@ -5,21 +5,58 @@ import server/scenarios {
 import vectors { vec2 }
 import ./knots { Knot }
 import ./marker { Findings, mark }
-import ./proofreader { check_copy, check_page, lightness, proofread }
+import ./proofreader { check_copy, check_page, proofread }
 import ./sheet { Sheet, read_sheet }
 
 fn with_tool(scene: fn()) {
   scenarios.run(main, autostart: false, files: [("taken", "a file")], scene)
 }
 
+// The pages that a run should save.
+data Pages {
+  recipe: Recipe,
+  keys: Size,
+  colorings: Size = 0,  // with --lesson, which saves as many worked pages
+  copy_width: Int? = none,
+}
+
+// In the order that they're saved.
+fn Pages.paths(self, folder: Str = "out") -> List<Text> {
+  var names = page_names("key", @keys)
+  if @colorings > 0 {
+    names += page_names("worked", @colorings) + ["lesson"] + page_names("color", @colorings)
+  }
+
+  names.push("puzzle")
+  if @copy_width is some(width) { names.push("puzzle-{width}mm") }
+
+  stem = "{folder}/knots-{@recipe.seed}-{@recipe.loops}x{@recipe.crossings}"
+  names.map(name => "{stem}-{name}.svg")
+}
+
+fn page_names(kind: Str, count: Size) -> List<Text> {
+  List.filled_by(count, i => "{kind}-0{i + 1}")
+}
+
+// How a run that saves these pages ends.
+fn Pages.success(self, folder: Str = "out") -> CommandResult {
+  CommandResult { stdout: @paths(folder).map(path => "{path}\n").join("") }
+}
+
+fn options_for(recipe: Recipe) -> Text {
+  "--seed {recipe.seed} --loops {recipe.loops} --crossings {recipe.crossings}"
+}
+
 const small = "--loops 2 --crossings 7"
+const small_pages = Pages { recipe: Recipe { seed: 5, loops: 2, crossings: 7 }, keys: 1 }
+const usual_pages = Pages { recipe: Recipe { seed: 1, loops: 6, crossings: 10 }, keys: 3 }
 
 test "it saves its pages in a new folder, and prints their names" with scenarios {
   with_tool(() => {
     expect run_command("a/b --seed 5 {small}")
       == CommandResult { stdout: "a/b/knots-5-2x7-key-01.svg\na/b/knots-5-2x7-puzzle.svg\n" }
-    for page in ["key-01", "puzzle"] {
-      expect read_file("a/b/knots-5-2x7-{page}.svg") is some(svg)
+    for path in small_pages.paths("a/b") {
+      expect read_file(path) is some(svg)
         and svg.starts_with("<svg ")
         and svg.contains("Seed 5, 2 loops, 7 crossings each")
     }
@@ -120,22 +157,28 @@ test "a folder that can't be made is reported" with scenarios {
   })
 }
 
-fn saved_pages(seed: Int, loops: Int, crossings: Int) -> List<Text> {
-  paths = run_command("out --seed {seed} --loops {loops} --crossings {crossings}").stdout.lines()
+fn saved_pages(recipe: Recipe) -> List<Text> {
+  paths = run_command("out {options_for(recipe)}").stdout.lines()
   paths.map(path => read_file(path) else panic("not saved"))
 }
 
 test "someone who reads only the printed pages finds every answer right" with scenarios {
   set_time_limit(120s)
-  (seed, loops, crossings) = each((1, 6, 10), (2, 5, 7), (3, 3, 13), (4, 2, 20))
-  with_tool(() => proofread(seed, loops, crossings, saved_pages(seed, loops, crossings)))
+  recipe = each(
+    Recipe { seed: 1, loops: 6, crossings: 10 },
+    Recipe { seed: 2, loops: 5, crossings: 7 },
+    Recipe { seed: 3, loops: 3, crossings: 13 },
+    Recipe { seed: 4, loops: 2, crossings: 20 },
+  )
+  with_tool(() => proofread(recipe, saved_pages(recipe)))
 }
 
 test "the key calls each of the knots by its right name" with scenarios {
   set_time_limit(120s)
+  recipe = Recipe { seed: 5, loops: 12, crossings: 10 }
   with_tool(() => {
-    files = saved_pages(5, 12, 10)
-    proofread(5, 12, 10, files)
+    files = saved_pages(recipe)
+    proofread(recipe, files)
     expect Knot.all.all(knot => files.any(svg => svg.contains(knot.title)))
   })
 }
@@ -143,56 +186,61 @@ test "the key calls each of the knots by its right name" with scenarios {
 // With every cord at its full width, this puzzle and its key had gaps of 0.19 mm.
 test "the most crowded page has gaps that can be seen in print" with scenarios {
   set_time_limit(300s)
-  with_tool(() => proofread(14, 12, 20, saved_pages(14, 12, 20)))
+  recipe = Recipe { seed: 14, loops: 12, crossings: 20 }
+  with_tool(() => proofread(recipe, saved_pages(recipe)))
 }
 
-fn saved_sheets(paths: Str, kind: Str) -> List<Sheet> {
-  paths.lines()
+fn Pages.sheets(self, kind: Str) -> List<Sheet> {
+  @paths()
     .filter(path => path.contains(kind))
-    .map(path => { read_sheet(read_file(path) else panic("not saved")) })
+    .map(path => read_sheet(read_file(path) else panic("not saved")))
 }
 
-fn page_names(kind: Str, count: Size) -> List<Text> {
-  List.filled_by(count, i => "{kind}-0{i + 1}")
-}
+data LessonCase { recipe: Recipe, keys: Size, findings: Findings }
+
+const lesson_cases: List<LessonCase> = [
+  LessonCase {
+    recipe: Recipe { seed: 1, loops: 6, crossings: 10 },
+    keys: 3,
+    findings: Findings { per_page: [4, 2], in_each_start: 3, without_clash: [3, 4, 5] },
+  },
+  LessonCase {
+    recipe: Recipe { seed: 5, loops: 2, crossings: 7 },
+    keys: 1,
+    findings: Findings { per_page: [2], in_each_start: 2, without_clash: [1] },
+  },
+  LessonCase {
+    recipe: Recipe { seed: 3, loops: 4, crossings: 9 },
+    keys: 2,
+    findings: Findings { per_page: [4], in_each_start: 3, without_clash: [3, 4] },
+  },
+  LessonCase {
+    recipe: Recipe { seed: 3, loops: 5, crossings: 9 },
+    keys: 3,
+    findings: Findings { per_page: [4, 1], in_each_start: 3, without_clash: [2, 4, 5] },
+  },
+  LessonCase {
+    recipe: Recipe { seed: 7, loops: 12, crossings: 8 },
+    keys: 6,
+    findings: Findings { per_page: [4, 4, 4], in_each_start: 2, without_clash: [1, 2, 3, 6, 8] },
+  },
+  LessonCase {
+    recipe: Recipe { seed: 2, loops: 2, crossings: 20 },
+    keys: 2,
+    findings: Findings { per_page: [2], in_each_start: 3, without_clash: [1] },
+  },
+]
 
 test "a pupil who has only the printed pages can prove each knot, and no tangle" with scenarios {
   set_time_limit(300s)
-  cases: List<(Int, Int, Int, Int, List<Int>, Int, List<Int>)> = [
-    (1, 6, 10, 3, [4, 2], 3, [3, 4, 5]),
-    (5, 2, 7, 1, [2], 2, [1]),
-    (3, 4, 9, 2, [4], 3, [3, 4]),
-    (3, 5, 9, 3, [4, 1], 3, [2, 4, 5]),
-    (7, 12, 8, 6, [4, 4, 4], 2, [1, 2, 3, 6, 8]),
-    (2, 2, 20, 2, [2], 3, [1]),
-  ]
-  (seed, loops, crossings, key_pages, per_page, in_each_start, without_clash) = cases[each(0..6)]
-  names = page_names("key", key_pages)
-    + page_names("worked", per_page.size)
-    + ["lesson"]
-    + page_names("color", per_page.size)
-    + ["puzzle"]
-  paths = names.map(name => "out/knots-{seed}-{loops}x{crossings}-{name}.svg\n").join("")
-
+  LessonCase { recipe, keys, findings } = each(lesson_cases)
+  pages = Pages { recipe, keys, colorings: findings.per_page.size }
   with_tool(() => {
-    expect run_command("out --lesson --seed {seed} --loops {loops} --crossings {crossings}")
-      == CommandResult { stdout: paths }
+    expect run_command("out --lesson {options_for(recipe)}") == pages.success()
 
-    (answers, posed) = (saved_sheets(paths, "worked"), saved_sheets(paths, "color"))
-    for page in answers + posed { check_page(seed, loops, crossings, page) }
-    expect mark(saved_sheets(paths, "puzzle")[0], saved_sheets(paths, "key"), answers, posed)
-      == Findings { per_page, in_each_start, without_clash }
-  })
-}
-
-test "in gray, a start's yellow strand doesn't look blank" with scenarios {
-  set_time_limit(120s)
-  with_tool(() => {
-    page = saved_sheets(run_command("out --seed 1 --lesson").stdout, "color")[0]
-    for figure in page.figures[..2] {
-      expect page.block_under(figure).any(line => line.contains("C yellow"))
-      expect lightness(figure.strands[2].color) <= 255.0 - 50.0
-    }
+    (answers, posed) = (pages.sheets("worked"), pages.sheets("color"))
+    for page in answers + posed { check_page(recipe, page) }
+    expect mark(pages.sheets("puzzle")[0], pages.sheets("key"), answers, posed) == findings
   })
 }
 
@@ -225,57 +273,76 @@ test "a lesson for too many loops is refused" with scenarios {
   })
 }
 
+// The copy's size is in millimeters.
+data CopyCase { command: Text, other_pages: Pages, width: Int, height: F64 }
+
+const copy_cases: List<CopyCase> = [
+  CopyCase {
+    command: "out --seed 1 --width 128",
+    other_pages: usual_pages,
+    width: 128,
+    height: 168.4,
+  },
+  CopyCase {
+    command: "out --seed 1 --width 190",
+    other_pages: usual_pages,
+    width: 190,
+    height: 250.0,
+  },
+  CopyCase {
+    command: "out --seed 1 --loops 6 --crossings 10 --width 128 --lesson",
+    other_pages: Pages { ..usual_pages, colorings: 2 },
+    width: 128,
+    height: 168.4,
+  },
+  CopyCase {
+    command: "--width 120 out --seed 5 {small}",
+    other_pages: small_pages,
+    width: 120,
+    height: 157.9,
+  },
+  CopyCase {
+    command: "out --seed 3 --loops 4 --crossings 9 --lesson --width 280",
+    other_pages: Pages {
+      recipe: Recipe { seed: 3, loops: 4, crossings: 9 },
+      keys: 2,
+      colorings: 1,
+    },
+    width: 280,
+    height: 368.4,
+  },
+  CopyCase {
+    command: "out --seed 7 --loops 12 --crossings 8 --width 277",
+    other_pages: Pages { recipe: Recipe { seed: 7, loops: 12, crossings: 8 }, keys: 6 },
+    width: 277,
+    height: 364.5,
+  },
+  CopyCase {
+    command: "out --seed 776522 --loops 12 --crossings 12 --width 130",
+    other_pages: Pages { recipe: Recipe { seed: 776522, loops: 12, crossings: 12 }, keys: 7 },
+    width: 130,
+    height: 171.1,
+  },
+  CopyCase {
+    command: "out --seed 783047 --loops 12 --crossings 11 --width 122 --lesson",
+    other_pages: Pages {
+      recipe: Recipe { seed: 783047, loops: 12, crossings: 11 },
+      keys: 8,
+      colorings: 3,
+    },
+    width: 122,
+    height: 160.5,
+  },
+]
+
 test "a copy of the puzzle is saved last, at the width that was asked for" with scenarios {
   set_time_limit(300s)
-  three_keys: List<Text> = ["key-01", "key-02", "key-03"]
-  cases: List<(Text, Text, List<Text>, Int, F64)> = [
-    ("out --seed 1 --width 128", "1-6x10", three_keys, 128, 168.4),
-    ("out --seed 1 --width 190", "1-6x10", three_keys, 190, 250.0),
-    (
-      "out --seed 1 --loops 6 --crossings 10 --width 128 --lesson",
-      "1-6x10",
-      three_keys + ["worked-01", "worked-02", "lesson", "color-01", "color-02"],
-      128,
-      168.4,
-    ),
-    ("--width 120 out --seed 5 {small}", "5-2x7", ["key-01"], 120, 157.9),
-    (
-      "out --seed 3 --loops 4 --crossings 9 --lesson --width 280",
-      "3-4x9",
-      ["key-01", "key-02", "worked-01", "lesson", "color-01"],
-      280,
-      368.4,
-    ),
-    (
-      "out --seed 7 --loops 12 --crossings 8 --width 277",
-      "7-12x8",
-      three_keys + ["key-04", "key-05", "key-06"],
-      277,
-      364.5,
-    ),
-    (
-      "out --seed 776522 --loops 12 --crossings 12 --width 130",
-      "776522-12x12",
-      page_names("key", 7),
-      130,
-      171.1,
-    ),
-    (
-      "out --seed 783047 --loops 12 --crossings 11 --width 122 --lesson",
-      "783047-12x11",
-      page_names("key", 8) + page_names("worked", 3) + ["lesson"] + page_names("color", 3),
-      122,
-      160.5,
-    ),
-  ]
-  (command, stem, earlier, width, height) = cases[each(0..8)]
-  paths =
-    (earlier + ["puzzle", "puzzle-{width}mm"]).map(name => "out/knots-{stem}-{name}.svg\n").join("")
-
+  CopyCase { command, other_pages, width, height } = each(copy_cases)
+  pages = Pages { ..other_pages, copy_width: width }
   with_tool(() => {
-    expect run_command(command) == CommandResult { stdout: paths }
+    expect run_command(command) == pages.success()
 
-    [original, resized] = saved_sheets(paths, "puzzle") else panic("not two puzzle pages")
+    [original, resized] = pages.sheets("puzzle") else panic("not two puzzle pages")
     expect resized.size == vec2(F64(width), height)
     check_copy(original, resized)
   })
@@ -316,14 +383,16 @@ test "a width that isn't a whole number from 120 to 280 is refused" with scenari
   })
 }
 
+data CrowdedCase { seed: Int, options: Text, width: Int, least: Int }
+
 test "a copy that's too crowded is refused, with the least width that fits" with scenarios {
   set_time_limit(300s)
-  (seed, options, width, least) = each(
-    (776522, "--crossings 12", 128, 130),
-    (776522, "--crossings 12", 129, 130),
-    (783047, "--crossings 11 --lesson", 120, 122),
-    (783047, "--crossings 11", 121, 122),
-    (3, "--crossings 15", 120, 134),
+  CrowdedCase { seed, options, width, least } = each(
+    CrowdedCase { seed: 776522, options: "--crossings 12", width: 128, least: 130 },
+    CrowdedCase { seed: 776522, options: "--crossings 12", width: 129, least: 130 },
+    CrowdedCase { seed: 783047, options: "--crossings 11 --lesson", width: 120, least: 122 },
+    CrowdedCase { seed: 783047, options: "--crossings 11", width: 121, least: 122 },
+    CrowdedCase { seed: 3, options: "--crossings 15", width: 120, least: 134 },
   )
   with_tool(() => {
     expect run_command("out --seed {seed} --loops 12 {options} --width {width}") == CommandResult {

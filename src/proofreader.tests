@@ -3,6 +3,7 @@ import ./diagram { Diagram, Side }
 import ./geometry { Point }
 import ./jones { knot_name }
 import ./moves { Move }
+import ./puzzle { Recipe }
 import ./reader { Figure }
 import ./sheet { Sheet, read_sheet }
 
@@ -22,28 +23,29 @@ fn panels(page: Sheet) -> List<Panel> {
 }
 
 // What has to be true of a page of any kind.
-pub fn check_page(seed: Int, loops: Int, crossings: Int, page: Sheet) {
+pub fn check_page(recipe: Recipe, page: Sheet) {
   page.check_layout()
   for figure in page.figures { check_legible(figure) }
-  expect page.labels.last()?.words == "Seed {seed}, {loops} loops, {crossings} crossings each"
+  expect page.labels.last()?.words
+    == "Seed {recipe.seed}, {recipe.loops} loops, {recipe.crossings} crossings each"
 }
 
 // Takes the key's pages in order, and then the puzzle.
-pub fn proofread(seed: Int, loops: Int, crossings: Int, files: [Text]) {
+pub fn proofread(recipe: Recipe, files: [Text]) {
   pages = files.map(svg => read_sheet(svg))
   for page in pages {
-    check_page(seed, loops, crossings, page)
+    check_page(recipe, page)
     expect page.figures.all(figure => figure.letters.is_empty() and figure.rings.is_empty())
   }
 
   (puzzle, key) = (pages[pages.size - 1], pages[..pages.size - 1])
   shown = key.flat_map(page => panels(page))
-  expect puzzle.figures.size == loops
+  expect puzzle.figures.size == recipe.loops
 
   var at = 0, knots = List<Text>(), tangles = List<Text>()
   for i, asked in puzzle.figures {
     number = i + 1
-    expect puzzle.words_under(asked)[0] == "{number}." and asked.gaps().size == crossings
+    expect puzzle.words_under(asked)[0] == "{number}." and asked.gaps().size == recipe.crossings
     expect asked.strands.all(strand => strand.color == puzzle.figures[0].strands[0].color)
     expect shown[at].figure.strands.map(it => it.points) == asked.strands.map(it => it.points)
 
@@ -119,7 +121,7 @@ pub fn check_in_gray(figure: Figure) {
 }
 
 // How light a color such as "#f0604d" comes out on a gray photocopy, from 0 to 255.
-pub fn lightness(color: Str) -> F64 {
+fn lightness(color: Str) -> F64 {
   rgb = color.trim_prefix("#").parse_digits(16) else panic("a bad color")
   0.30 * F64(rgb >> 16) + 0.59 * F64((rgb >> 8) & 255) + 0.11 * F64(rgb & 255)
 }

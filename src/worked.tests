@@ -12,9 +12,7 @@ fn check_printed(recipe: Recipe) {
   worked = pages(recipe, exercises).map(svg => read_sheet(svg))
   posed = exercises.map(it => (it.solved.picture, it.start))
   coloring = practice.pages(recipe, posed).map(svg => read_sheet(svg))
-  for page in worked + coloring {
-    check_page(Int(recipe.seed), recipe.loops, recipe.crossings, page)
-  }
+  for page in worked + coloring { check_page(recipe, page) }
 
   asked = read_sheet(worksheet.page(recipe, made.loops.map(it => it.picture)))
   _ = mark(asked, key.pages(made).map(svg => read_sheet(svg)), worked, coloring)
