@@ -1,6 +1,6 @@
 // These tests run the real main on a simulated machine.
 import server/scenarios {
-  CommandResult, check_concurrent, power_loss, read_file, run_command, write_file,
+  CommandResult, check_concurrent, main_host, power_loss, read_file, run_command, write_file,
 }
 import vectors { vec2 }
 import ./knots { Knot }
@@ -47,9 +47,34 @@ fn options_for(recipe: Recipe) -> Text {
   "--seed {recipe.seed} --loops {recipe.loops} --crossings {recipe.crossings}"
 }
 
+fn svg_files_on_disk() -> Set<Text> {
+  Set.of(main_host().edit_disk(disk => disk.files.keys()).filter(path => path.ends_with(".svg")))
+}
+
+// Each of these pages in first/ has the same bytes in again/.
+fn check_saved_again(paths: [Text]) {
+  for path in paths {
+    expect read_file(path) is some(svg) and read_file(path.replace("first/", "again/")) == svg
+  }
+}
+
 const small = "--loops 2 --crossings 7"
 const small_pages = Pages { recipe: Recipe { seed: 5, loops: 2, crossings: 7 }, keys: 1 }
 const usual_pages = Pages { recipe: Recipe { seed: 1, loops: 6, crossings: 10 }, keys: 3 }
+
+// Options to add to the small puzzle's, and the pages that it then has.
+data Extras { options: Text, pages: Pages }
+
+const no_extras = Extras { options: "", pages: small_pages }
+const with_lesson = Extras { options: "--lesson", pages: Pages { ..small_pages, colorings: 1 } }
+
+fn Extras.and_copy(self, width: Int) -> Extras {
+  Extras { options: "{@options} --width {width}", pages: Pages { ..@pages, copy_width: width } }
+}
+
+fn Extras.run(self, folder: Str = "out") -> CommandResult {
+  run_command("{@options} {folder} --seed 5 {small}")
+}
 
 test "it saves its pages in a new folder, and prints their names" with scenarios {
   with_tool(() => {
@@ -68,9 +93,7 @@ test "a seed that was chosen for the user makes the same files again" with scena
     paths = run_command("first {small}").stdout
     seed = paths.split('-').get(1) else panic("no seed in the name")
     expect run_command("again --seed {seed} {small}").stdout == paths.replace("first/", "again/")
-    for path in paths.lines() {
-      expect read_file(path) is some(svg) and read_file(path.replace("first/", "again/")) == svg
-    }
+    check_saved_again(paths.lines().map(path => Text(path)))
   })
 }
 
@@ -84,16 +107,15 @@ test "other options in the same folder replace no page" with scenarios {
   })
 }
 
-test "if a page of the key can't be saved, the puzzle isn't saved either" with scenarios {
-  scenarios.run(
-    main,
-    autostart: false,
-    files: [("out/knots-5-2x7-key-01.svg/in the way", "")],
-    () => {
-      expect run_command("out --seed 5 {small}").exit_code == 1
-      expect read_file("out/knots-5-2x7-puzzle.svg") is none
-    },
-  )
+test "whichever page can't be saved, only the ones before it are" with scenarios {
+  extras = each(no_extras, with_lesson, no_extras.and_copy(128))
+  paths = extras.pages.paths()
+  blocked = each(0..paths.size)
+  scenarios.run(main, autostart: false, files: [("{paths[blocked]}/in the way", "")], () => {
+    result = extras.run()
+    expect result.exit_code == 1 and result.stdout == "" and result.stderr.contains(paths[blocked])
+    expect svg_files_on_disk() == Set.of(paths[..blocked])
+  })
 }
 
 // Making real pages is too slow to repeat for every fault, so this saves short ones.
@@ -127,25 +149,52 @@ test "two runs can share a new folder at the same time" with scenarios {
 }
 
 test "a second run replaces its own pages, and no other file" with scenarios {
+  set_time_limit(120s)
+  extras = each(no_extras, no_extras.and_copy(120), with_lesson.and_copy(120))
+  paths = extras.pages.paths()
+  others = [
+    "out/notes.txt",
+    "out/knots-5-2x7-key-02.svg",
+    "out/knots-6-2x7-puzzle.svg",
+    "out/knots-5-2x7-puzzle-277mm.svg",
+  ]
   with_tool(() => {
-    paths = run_command("out --seed 5 {small}").stdout
-    pages = paths.lines().map(path => read_file(path))
-    others = ["out/notes.txt", "out/knots-5-2x7-key-02.svg", "out/knots-6-2x7-puzzle.svg"]
+    expect extras.run() == extras.pages.success()
+    pages = paths.map(path => read_file(path))
     for path in others { write_file(path, "mine") }
-    for path in paths.lines() { write_file(path, "spoiled") }
+    for path in paths { write_file(path, "spoiled") }
 
-    expect run_command("out --seed 5 {small}") == CommandResult { stdout: paths }
-    expect paths.lines().map(path => read_file(path)) == pages
+    expect extras.run() == extras.pages.success()
+    expect paths.map(path => read_file(path)) == pages
     expect others.all(path => read_file(path) == "mine")
   })
 }
 
-test "an option that's out of range is refused" with scenarios {
-  option = each("--loops 1", "--loops 13", "--crossings 6", "--crossings 21", "--seed -1")
+test "a lesson or a copy changes no other page, and nor does a second run" with scenarios {
+  set_time_limit(120s)
+  first = each(no_extras, with_lesson)
+  again = each(with_lesson, first.and_copy(120), first.and_copy(277))
   with_tool(() => {
-    result = run_command("out {option}")
-    expect result.exit_code == 2 and result.stdout == ""
-    expect result.stderr.contains(option.cut(' ').0)
+    expect first.run("first") == first.pages.success("first")
+    expect again.run("again") == again.pages.success("again")
+    check_saved_again(first.pages.paths("first"))
+  })
+}
+
+test "a wrong option is refused by its name, and nothing is saved" with scenarios {
+  (arguments, name) = each(
+    ("out --loops 1", "--loops"),
+    ("out --loops 13", "--loops"),
+    ("out --lesson --loops 13", "--loops"),
+    ("out --crossings 6", "--crossings"),
+    ("out --crossings 21", "--crossings"),
+    ("out --seed -1", "--seed"),
+    ("out --seed 1 --width {each("119", "281", "128.5", "128mm", "-128", "")}", "--width"),
+  )
+  with_tool(() => {
+    result = run_command(arguments)
+    expect result.exit_code == 2 and result.stdout == "" and result.stderr.contains(name)
+    expect svg_files_on_disk().is_empty()
   })
 }
 
@@ -244,35 +293,6 @@ test "a pupil who has only the printed pages can prove each knot, and no tangle"
   })
 }
 
-test "a lesson leaves the puzzle and key as they are, and is the same each time" with scenarios {
-  option = each("", "--lesson")
-  with_tool(() => {
-    paths = run_command("first --seed 5 {small} {option}").stdout.lines()
-    expect paths.size >= 2 and run_command("--lesson again --seed 5 {small}").exit_code == 0
-    for path in paths {
-      expect read_file(path) is some(svg) and read_file(path.replace("first/", "again/")) == svg
-    }
-  })
-}
-
-test "whichever page can't be saved, pupils get none before the teacher has all" with scenarios {
-  paths =
-    ["key-01", "worked-01", "lesson", "color-01", "puzzle"].map(it => "out/knots-5-2x7-{it}.svg")
-  blocked = each(0..5)
-  scenarios.run(main, autostart: false, files: [("{paths[blocked]}/in the way", "")], () => {
-    result = run_command("out --seed 5 {small} --lesson")
-    expect result.exit_code == 1 and result.stdout == ""
-    for i, path in paths { expect (read_file(path) is not none) == (i < blocked) }
-  })
-}
-
-test "a lesson for too many loops is refused" with scenarios {
-  with_tool(() => {
-    result = run_command("out --lesson --loops 13")
-    expect result.exit_code == 2 and result.stdout == "" and result.stderr.contains("--loops")
-  })
-}
-
 // The copy's size is in millimeters.
 data CopyCase { command: Text, other_pages: Pages, width: Int, height: F64 }
 
@@ -345,41 +365,6 @@ test "a copy of the puzzle is saved last, at the width that was asked for" with 
     [original, resized] = pages.sheets("puzzle") else panic("not two puzzle pages")
     expect resized.size == vec2(F64(width), height)
     check_copy(original, resized)
-  })
-}
-
-test "a copy leaves every other page as it is, and copies of other widths alone" with scenarios {
-  set_time_limit(120s)
-  options = "--seed 5 {small} {each("", "--lesson")}"
-  with_tool(() => {
-    paths = run_command("first {options}").stdout.replace("first/", "again/")
-    expect run_command("again {options} --width 277").exit_code == 0
-    write_file("again/knots-5-2x7-puzzle-277mm.svg", "mine")
-
-    expect run_command("again {options} --width 120")
-      == CommandResult { stdout: "{paths}again/knots-5-2x7-puzzle-120mm.svg\n" }
-    expect read_file("again/knots-5-2x7-puzzle-277mm.svg") == "mine"
-    for path in paths.lines() {
-      expect read_file(path) is some(svg) and read_file(path.replace("again/", "first/")) == svg
-    }
-  })
-}
-
-test "whichever page can't be saved, there's no copy without its puzzle and key" with scenarios {
-  paths = ["key-01", "puzzle", "puzzle-128mm"].map(it => "out/knots-5-2x7-{it}.svg")
-  blocked = each(0..3)
-  scenarios.run(main, autostart: false, files: [("{paths[blocked]}/in the way", "")], () => {
-    result = run_command("out --seed 5 {small} --width 128")
-    expect result.exit_code == 1 and result.stdout == ""
-    for i, path in paths { expect (read_file(path) is not none) == (i < blocked) }
-  })
-}
-
-test "a width that isn't a whole number from 120 to 280 is refused" with scenarios {
-  width = each("119", "281", "128.5", "128mm", "-128", "")
-  with_tool(() => {
-    result = run_command("out --seed 1 --width {width}")
-    expect result.exit_code == 2 and result.stdout == "" and result.stderr.contains("--width")
   })
 }
 
