@@ -88,6 +88,16 @@ test "it saves its pages in a new folder, and prints their names" with scenarios
   })
 }
 
+test "a seed can be the largest there is, or begin with a zero" with scenarios {
+  largest = Pages { recipe: Recipe { seed: u64.max_value(), loops: 2, crossings: 10 }, keys: 1 }
+  ten = Pages { recipe: Recipe { seed: 10, loops: 3, crossings: 7 }, keys: 2 }
+  with_tool(() => {
+    expect run_command("a/b --seed 18446744073709551615 --loops 2 --crossings 10")
+      == largest.success("a/b")
+    expect run_command("out --seed 010 --loops 3 --crossings 7") == ten.success()
+  })
+}
+
 test "a seed that was chosen for the user makes the same files again" with scenarios {
   with_tool(() => {
     paths = run_command("first {small}").stdout
@@ -181,14 +191,15 @@ test "a lesson or a copy changes no other page, and nor does a second run" with 
   })
 }
 
-test "a wrong option is refused by its name, and nothing is saved" with scenarios {
+test "a wrong or missing argument is refused by its name, and nothing is saved" with scenarios {
   (arguments, name) = each(
     ("out --loops 1", "--loops"),
     ("out --loops 13", "--loops"),
     ("out --lesson --loops 13", "--loops"),
-    ("out --crossings 6", "--crossings"),
-    ("out --crossings 21", "--crossings"),
+    ("out {each("", "--seed 1")} --crossings {each(6, 21)}", "--crossings"),
     ("out --seed -1", "--seed"),
+    ("out --seed 18446744073709551616", "--seed"),
+    ("--seed 1", "FOLDER"),
     ("out --seed 1 --width {each("119", "281", "128.5", "128mm", "-128", "")}", "--width"),
   )
   with_tool(() => {
@@ -200,9 +211,10 @@ test "a wrong option is refused by its name, and nothing is saved" with scenario
 
 test "a folder that can't be made is reported" with scenarios {
   with_tool(() => {
-    result = run_command("taken {small}")
+    result = run_command("taken {each("", "--seed 5")} {small}")
     expect result.exit_code == 1 and result.stdout == ""
     expect result.stderr.starts_with("knots: \"taken\": ")
+    expect svg_files_on_disk().is_empty()
   })
 }
 
