@@ -3,7 +3,8 @@ import math { pi }
 import vectors { vec2 }
 import ./coloring { Color }
 import ./geometry { Point, distance }
-import ./paper { Shape, ink, moving_color, rope_color }
+import ./inks
+import ./paper { Shape }
 import ./picture { cord_width }
 
 type Cord = List<Point>
@@ -29,17 +30,17 @@ pub fn slide() -> BeforeAndAfter {
 pub fn crossing(over: Color, under_in: Color, under_out: Color) -> List<Shape> {
   strands = laid(crossed())
   colors = [under_in, under_out, over]
-  List.filled_by(strands.size, i => Shape.cord(strands[i], ink(colors[i])))
+  List.filled_by(strands.size, i => Shape.cord(strands[i], inks.strand(colors[i])))
 }
 
 pub fn curl(color: Color) -> List<Shape> {
-  laid([curled()]).map(strand => Shape.cord(strand, ink(color)))
+  laid([curled()]).map(strand => Shape.cord(strand, inks.strand(color)))
 }
 
 fn moving_over(still: [Cord], moving: Cord) -> List<Shape> {
   on_top = laid([moving])
   laid(still + [moving]).map(strand => {
-    Shape.cord(strand, if on_top.has(strand) { moving_color } else { rope_color })
+    Shape.cord(strand, if on_top.has(strand) { inks.moving } else { inks.rope })
   })
 }
 

@@ -3,6 +3,7 @@ import markup
 import vectors { vec2 }
 import ./answer { Loop, Step }
 import ./coloring { Coloring, color_after }
+import ./inks
 import ./knots { Knot }
 import ./moves { Move }
 import ./paper { Shape, body_bottom, body_top, page_width }
@@ -22,8 +23,6 @@ const frame_side = frame_width - 22.0
 // A page holds four rows and two titles.
 const row_height = 202.0
 const title_height = 30.0
-
-const face_color = "#cdeee8"
 
 table instruction(move: Move) -> Str {
   :untwist(_)       => "Untwist the curl."
@@ -72,7 +71,7 @@ fn section(number: Int, solved: Loop) -> Section {
 fn coloring_row(picture: Picture, knot: Knot, coloring: Coloring) -> Row {
   strands = picture.strands().map(strand => {
     color = color_after(coloring, picture.diagram.passes[strand.first_edge])
-    Shape.cord(strand.points, paper.ink(color))
+    Shape.cord(strand.points, inks.strand(color))
   })
 
   side = row_height - 14.0
@@ -143,9 +142,9 @@ fn frame_shapes(frame: Frame) -> List<Shape> {
 
   // A move's first edge is the curl, or the cord on top.
   moving = picture.visible_between(edges[0], picture.diagram.next(edges[0]))
-  [Shape.patch(picture.outline(face), face_color)]
+  [Shape.patch(picture.outline(face), inks.patch)]
     + paper.plain_cords(picture)
-    + [Shape.dye(moving, paper.moving_color)]
+    + [Shape.dye(moving, inks.moving)]
 }
 
 // Fills each page with rows. A section that runs on to another page has its title there again.

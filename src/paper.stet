@@ -3,6 +3,7 @@ import markup
 import ./coloring { Color }
 import ./gaps
 import ./geometry { Point, bounding_square }
+import ./inks
 import ./picture { Picture, cord_width }
 import ./puzzle { Recipe }
 
@@ -20,17 +21,6 @@ const view_height = 1000
 pub const page_width = 760.0
 pub const body_top = 100.0
 pub const body_bottom = 976.0
-
-pub const rope_color = "#e9c893"
-pub const moving_color = "#1f9d8a"
-
-// For a gray photocopy or a color-blind reader, these are at least 50 apart in lightness, from each
-// other and from a blank strand. Theirs are about 63, 137 and 198, and blank is 255.
-pub table ink(color: Color) -> Str {
-  :blue   => "#1b3f9e"
-  :red    => "#f0604d"
-  :yellow => "#f0d500"
-}
 
 // How tall a page is printed, in tenths of a millimeter.
 fn height_in_tenths(width: PrintWidth) -> Int {
@@ -55,7 +45,7 @@ pub fn page(
   lines = List.filled_by(intro.size, i => text(0.0, 56.0 + 18.0 * F64(i), 13, intro[i]))
   footer = "Seed {recipe.seed}, {recipe.loops} loops, {recipe.crossings} crossings each"
   svg: Html = """
-    <svg xmlns="http://www.w3.org/2000/svg" width="{width}mm" height="{height}mm" viewBox="-8 0 {view_width} {view_height}" font-family="Georgia, 'Liberation Serif', serif" fill="#2b2118">
+    <svg xmlns="http://www.w3.org/2000/svg" width="{width}mm" height="{height}mm" viewBox="-8 0 {view_width} {view_height}" font-family="Georgia, 'Liberation Serif', serif" fill="{inks.dark}">
     <title>{title}</title>
     <rect x="-8" width="{view_width}" height="{view_height}" fill="white"/>
     {heading(0.0, 32.0, 28, title)}{lines}{Html.join(body)}{text(0.0, 994.0, 10, footer)}</svg>
@@ -83,7 +73,7 @@ pub fn capital(center: Point, size: F64, letter: Char) -> Html {
 }
 
 pub fn rule(y: F64) -> Html {
-  "<line x2='{number(page_width)}' y1='{number(y)}' y2='{number(y)}' stroke='#b9b0a4'/>\n"
+  "<line x2='{number(page_width)}' y1='{number(y)}' y2='{number(y)}' stroke='{inks.rule}'/>\n"
 }
 
 pub fn lowered(y: F64, shapes: [Html]) -> Html {
@@ -91,13 +81,13 @@ pub fn lowered(y: F64, shapes: [Html]) -> Html {
 }
 
 pub fn checkbox(x: F64, y: F64, label: Str) -> Html {
-  box: Html = "<rect x='{number(x)}' y='{number(y - 10.0)}' width='11' height='11' rx='2' fill='none' stroke='#2b2118'/>"
+  box: Html = "<rect x='{number(x)}' y='{number(y - 10.0)}' width='11' height='11' rx='2' fill='none' stroke='{inks.dark}'/>"
   Html.join([box, text(x + 16.0, y, 13, label)])
 }
 
 // All of its ink is within the radius.
 pub fn ring(center: Point, radius: F64) -> Html {
-  "<circle cx='{number(center.x)}' cy='{number(center.y)}' r='{number(radius - 1.0)}' fill='none' stroke='#0b7a3e' stroke-width='2'/>\n"
+  "<circle cx='{number(center.x)}' cy='{number(center.y)}' r='{number(radius - 1.0)}' fill='none' stroke='{inks.ring}' stroke-width='2'/>\n"
 }
 
 // A part of a figure, with its color.
@@ -120,22 +110,20 @@ fn drawn(shape: Shape, width: F64) -> Html {
   dye_width = 0.66 * width
   match shape {
     :cord(points, color) =>
-      Html.join([stroke(points, "#2b2118", width), stroke(points, color, dye_width)])
+      Html.join([stroke(points, inks.dark, width), stroke(points, color, dye_width)])
     :dye(points, color) => stroke(points, color, dye_width)
     :patch(outline, color) => "<polygon points='{point_list(outline)}' fill='{color}'/>\n"
   }
 }
 
 pub fn plain_cords(picture: Picture) -> List<Shape> {
-  picture.strands().map(strand => Shape.cord(strand.points, rope_color))
+  picture.strands().map(strand => Shape.cord(strand.points, inks.rope))
 }
 
 // Takes a color for each strand. A blank one is white inside its outline.
 pub fn colored_cords(picture: Picture, colors: [Color?]) -> List<Shape> {
   strands = picture.strands()
-  List.filled_by(strands.size, i => {
-    Shape.cord(strands[i].points, if colors[i] is some(color) { ink(color) } else { "#ffffff" })
-  })
+  List.filled_by(strands.size, i => Shape.cord(strands[i].points, inks.strand(colors[i])))
 }
 
 // The scale at which a picture just fits in a square.
