@@ -2,6 +2,7 @@
 import markup
 import vectors { vec2 }
 import ./coloring { Color }
+import ./figures { Placement }
 import ./forcing { Colors, Step }
 import ./geometry { Circle, Point }
 import ./letters
@@ -45,20 +46,21 @@ pub fn pages(title: Str, intro: [Str], recipe: Recipe, cards: [Card]) -> List<Te
 fn drawn(card: Card, number: Int, top: Point, side: F64) -> List<Html> {
   picture = card.picture
   center = top + vec2(0.0, side / 2.0)
-  scale = paper.fitting_scale(picture, side - 6.0)
+  scale = figures.fitting_scale(picture, side - 6.0)
+  placement = Placement.of(picture, center, scale)
   spots = letters.place(picture, scale, side)
 
   // A ring lies under the cords, so that it hides nothing.
   var shapes = List<Html>()
   if card.ringed is some(crossing) {
     ring = ring_around(picture.gap_at(crossing), spots)
-    middle = paper.on_page(picture, center, scale, ring.center)
+    middle = placement.on_page(ring.center)
     room = side / 2.0 - (middle - center).max_abs_component()
     shapes.push(paper.ring(middle, min(ring.radius * scale, room)))
   }
 
-  shapes.push(paper.figure(picture, center, scale, paper.colored_cords(picture, card.colors)))
-  shapes.extend(letters.printed(picture, center, scale, spots))
+  shapes.push(paper.figure(placement, figures.colored_cords(picture, card.colors)))
+  shapes.extend(letters.printed(placement, spots))
 
   baseline = top.y + side + 14.0
   if card.verdict is some(verdict) {

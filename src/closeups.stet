@@ -2,9 +2,9 @@
 import math { pi }
 import vectors { vec2 }
 import ./coloring { Color }
+import ./figures { Shape }
 import ./geometry { Point, distance }
 import ./inks
-import ./paper { Shape }
 import ./picture { cord_width }
 
 type Cord = List<Point>

@@ -14,9 +14,9 @@ pub data TooCrowded {}
 // Pieces of cord that are this far apart don't crowd each other.
 const far = 2.0 * cord_width
 
-// How wide to draw strands whose center lines come within `span` of each other, if each of their
-// units is printed `unit` millimeters long. The width is a whole number, so it's printed exactly.
-pub fn printed_width(span: F64, unit: F64) -> F64 {
+// How thick to draw strands whose center lines come within `span` of each other, if each of their
+// units is printed `unit` millimeters long. It's a whole number, so it's printed exactly.
+pub fn cord_thickness(span: F64, unit: F64) -> F64 {
   require 0.0 <= span <= far, 0.001 <= unit <= 1.0
   claim if succeeds { (span - result) * unit >= 0.299_999 and result * unit >= 0.5 }
 
@@ -25,15 +25,15 @@ pub fn printed_width(span: F64, unit: F64) -> F64 {
     succeeds and result == cord_width
   }
 
-  width = min(cord_width, (span - least_gap / unit).floor())
-  if width * unit < least_cord { fail TooCrowded {} }
-  width
+  thickness = min(cord_width, (span - least_gap / unit).floor())
+  if thickness * unit < least_cord { fail TooCrowded {} }
+  thickness
 }
 
 // A figure that fits is never refused when it's printed larger.
 pub proof fn larger_fits_too(span: F64, unit: F64, larger: F64) {
   require 0.0 <= span <= far, 0.001 <= unit <= 1.0, unit <= larger <= 1.0
-  claim if printed_width(span, unit) succeeds { printed_width(span, larger) succeeds }
+  claim if cord_thickness(span, unit) succeeds { cord_thickness(span, larger) succeeds }
 }
 
 // How near a strand comes to another, or either of its ends to the rest of it, up to `far`.

@@ -3,10 +3,10 @@ import vectors { vec2 }
 fn line(corners: [(Int, Int)]) -> List<Point> { corners.map(((x, y)) => vec2(F64(x), F64(y))) }
 
 test "a cord is thinned just enough for its gaps, and refused if too little would be left" {
-  expect printed_width(56.0, 0.03) == 40.0
-  expect printed_width(49.5, 0.02) == 34.0
-  expect printed_width(39.5, 0.02) fails TooCrowded {}
-  expect printed_width(80.0, 0.01) fails TooCrowded {}
+  expect cord_thickness(56.0, 0.03) == 40.0
+  expect cord_thickness(49.5, 0.02) == 34.0
+  expect cord_thickness(39.5, 0.02) fails TooCrowded {}
+  expect cord_thickness(80.0, 0.01) fails TooCrowded {}
 }
 
 test "a span is measured from either end of a strand to the middle of a long piece" {

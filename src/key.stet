@@ -3,10 +3,11 @@ import markup
 import vectors { vec2 }
 import ./answer { Loop, Step }
 import ./coloring { Coloring, color_after }
+import ./figures { Placement, Shape }
 import ./inks
 import ./knots { Knot }
 import ./moves { Move }
-import ./paper { Shape, body_bottom, body_top, page_width }
+import ./paper { body_bottom, body_top, page_width }
 import ./picture { Picture }
 import ./puzzle { Puzzle }
 
@@ -76,9 +77,8 @@ fn coloring_row(picture: Picture, knot: Knot, coloring: Coloring) -> Row {
 
   side = row_height - 14.0
   center = vec2(frame_width / 2.0, side / 2.0 + 4.0)
-  var shapes: List<Html> = [
-    paper.figure(picture, center, paper.fitting_scale(picture, side), strands),
-  ]
+  placement = Placement.of(picture, center, figures.fitting_scale(picture, side))
+  var shapes: List<Html> = [paper.figure(placement, strands)]
 
   mixed = coloring.count(colors => colors.under_in != colors.under_out)
   lines = [
@@ -108,7 +108,7 @@ fn untangling_rows(start: Picture, steps: [Step]) -> List<Row> {
     List.filled_by(pictures.size, i => Frame { picture: pictures[i], move: steps.get(i)?.move })
 
   // The loop is seen to shrink as it's untangled, since its cord stays about as thick.
-  largest_scale = 1.3 * paper.fitting_scale(start, frame_side)
+  largest_scale = 1.3 * figures.fitting_scale(start, frame_side)
 
   var rows = List<Row>()
   for i, frame in frames {
@@ -116,7 +116,7 @@ fn untangling_rows(start: Picture, steps: [Step]) -> List<Row> {
     if column == 0 { rows.push([]) }
 
     center = vec2(frame_width * (F64(column) + 0.5), frame_side / 2.0 + 4.0)
-    scale = min(paper.fitting_scale(frame.picture, frame_side), largest_scale)
+    scale = min(figures.fitting_scale(frame.picture, frame_side), largest_scale)
     caption = if frame.move is some(move) {
       "{i + 1}. {instruction(move)}"
     } else {
@@ -124,7 +124,7 @@ fn untangling_rows(start: Picture, steps: [Step]) -> List<Row> {
     }
 
     edit shapes = rows[rows.size - 1]
-    shapes.push(paper.figure(frame.picture, center, scale, frame_shapes(frame)))
+    shapes.push(paper.figure(Placement.of(frame.picture, center, scale), frame_shapes(frame)))
     shapes.push(paper.centered(paper.text(center.x, frame_side + 22.0, 13, caption)))
   }
 
@@ -133,7 +133,7 @@ fn untangling_rows(start: Picture, steps: [Step]) -> List<Row> {
 
 fn frame_shapes(frame: Frame) -> List<Shape> {
   picture = frame.picture
-  move = frame.move else return paper.plain_cords(picture)
+  move = frame.move else return figures.plain_cords(picture)
   edges = move.edges()
 
   // Where the same edges bound two faces, the move is on the inner one.
@@ -143,7 +143,7 @@ fn frame_shapes(frame: Frame) -> List<Shape> {
   // A move's first edge is the curl, or the cord on top.
   moving = picture.visible_between(edges[0], picture.diagram.next(edges[0]))
   [Shape.patch(picture.outline(face), inks.patch)]
-    + paper.plain_cords(picture)
+    + figures.plain_cords(picture)
     + [Shape.dye(moving, inks.moving)]
 }
 

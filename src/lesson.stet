@@ -2,6 +2,7 @@
 import markup
 import vectors { vec2 }
 import ./closeups
+import ./figures { Placement, Shape }
 import ./forcing { Colors }
 import ./knots { Knot }
 import ./layout
@@ -50,6 +51,12 @@ fn prose(lines: [Str]) -> List<Html> {
 
 fn caption(x: F64, y: F64, words: Str) -> Html { paper.centered(paper.text(x, y, 13, words)) }
 
+const closeup_scale = 0.17
+
+fn closeup(x: F64, y: F64, shapes: [Shape]) -> Html {
+  paper.figure(Placement { center: vec2(x, y), scale: closeup_scale }, shapes)
+}
+
 fn middle_of(column: Size, columns: Size) -> F64 { page_width * (F64(column) + 0.5) / F64(columns) }
 
 fn moves() -> List<Html> {
@@ -63,9 +70,9 @@ fn moves() -> List<Html> {
     prose(["Any way of moving the cord is made of these three moves, done forward or backward."])
   for i, (move, words) in shown {
     x = middle_of(i, shown.size)
-    shapes.push(paper.figure_at(vec2(x - 58.0, 106.0), 0.17, move.before))
+    shapes.push(closeup(x - 58.0, 106.0, move.before))
     shapes.push(caption(x, 110.0, "→"))
-    shapes.push(paper.figure_at(vec2(x + 58.0, 106.0), 0.17, move.after))
+    shapes.push(closeup(x + 58.0, 106.0, move.after))
     shapes.push(caption(x, 172.0, words))
   }
 
@@ -88,12 +95,13 @@ fn rule(trefoil: Picture) -> List<Html> {
   ])
 
   center = vec2(middle_of(0, crossings.size + 1), 156.0)
-  one_strand = paper.colored_cords(trefoil, [:red, none, none])
-  shapes.push(paper.figure(trefoil, center, paper.fitting_scale(trefoil, 94.0), one_strand))
+  one_strand = figures.colored_cords(trefoil, [:red, none, none])
+  placement = Placement.of(trefoil, center, figures.fitting_scale(trefoil, 94.0))
+  shapes.push(paper.figure(placement, one_strand))
   shapes.push(caption(center.x, 222.0, "One strand, in red."))
-  for i, (closeup, words) in crossings {
+  for i, (pieces, words) in crossings {
     x = middle_of(i + 1, crossings.size + 1)
-    shapes.extend([paper.figure_at(vec2(x, center.y), 0.17, closeup), caption(x, 222.0, words)])
+    shapes.extend([closeup(x, center.y, pieces), caption(x, 222.0, words)])
   }
 
   shapes
@@ -107,15 +115,16 @@ fn example(trefoil: Picture) -> List<Html> {
     ([:blue, :red, :yellow], "C is forced to be yellow."),
   ]
 
-  scale = paper.fitting_scale(trefoil, 136.0)
+  scale = figures.fitting_scale(trefoil, 136.0)
   spots = letters.place(trefoil, scale, 150.0)
   var shapes = prose([
     "At the end, check every crossing. Here each shows all three colors, so the trefoil is a knot.",
   ])
   for i, (colors, words) in frames {
     center = vec2(middle_of(i, frames.size), 128.0)
-    shapes.push(paper.figure(trefoil, center, scale, paper.colored_cords(trefoil, colors)))
-    shapes.extend(letters.printed(trefoil, center, scale, spots))
+    placement = Placement.of(trefoil, center, scale)
+    shapes.push(paper.figure(placement, figures.colored_cords(trefoil, colors)))
+    shapes.extend(letters.printed(placement, spots))
     shapes.push(caption(center.x, 222.0, words))
   }
 

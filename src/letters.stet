@@ -2,6 +2,7 @@
 // others.
 import markup
 import vectors { vec2 }
+import ./figures { Placement }
 import ./gaps { TooCrowded }
 import ./geometry { Circle, Point, Polyline, bounding_square, distance }
 import ./paper
@@ -20,11 +21,11 @@ const ample_plainness = 3.0
 
 pub fn name(strand: Size) -> Char { Char(u8('A' + strand)) }
 
-// Prints the letters for a figure that has this center and scale.
-pub fn printed(picture: Picture, center: Point, scale: F64, letters: [Circle]) -> List<Html> {
+// Prints the letters for a figure that has this placement.
+pub fn printed(placement: Placement, letters: [Circle]) -> List<Html> {
   List.filled_by(letters.size, strand => {
-    spot = paper.on_page(picture, center, scale, letters[strand].center)
-    paper.capital(spot, letters[strand].radius * scale / radius_per_size, name(strand))
+    spot = placement.on_page(letters[strand].center)
+    paper.capital(spot, letters[strand].radius * placement.scale / radius_per_size, name(strand))
   })
 }
 

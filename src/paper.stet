@@ -1,10 +1,8 @@
 // The parts that the SVG pages are made of.
 import markup
-import ./coloring { Color }
-import ./gaps
-import ./geometry { Point, bounding_square }
+import ./figures { Placement, Shape }
+import ./geometry { Point }
 import ./inks
-import ./picture { Picture, cord_width }
 import ./puzzle { Recipe }
 
 // How wide a page is printed, in millimeters. The usual width fits within the margins of both A4
@@ -90,82 +88,12 @@ pub fn ring(center: Point, radius: F64) -> Html {
   "<circle cx='{number(center.x)}' cy='{number(center.y)}' r='{number(radius - 1.0)}' fill='none' stroke='{inks.ring}' stroke-width='2'/>\n"
 }
 
-// A part of a figure, with its color.
-pub type Shape =
-  | cord(List<Point>, Text)   // a piece of cord with a dark outline
-  | dye(List<Point>, Text)    // colors a piece of cord inside its outline
-  | patch(List<Point>, Text)  // fills an outline
-
-fn rounded(points: [Point]) -> List<Point> { points.map(point => point.map(F64.round)) }
-
-fn point_list(points: [Point]) -> Text {
-  rounded(points).map(point => "{point.x},{point.y}").join(" ")
-}
-
-fn stroke(points: [Point], color: Str, width: F64) -> Html {
-  "<polyline points='{point_list(points)}' stroke='{color}' stroke-width='{number(width)}'/>\n"
-}
-
-fn drawn(shape: Shape, width: F64) -> Html {
-  dye_width = 0.66 * width
-  match shape {
-    :cord(points, color) =>
-      Html.join([stroke(points, inks.dark, width), stroke(points, color, dye_width)])
-    :dye(points, color) => stroke(points, color, dye_width)
-    :patch(outline, color) => "<polygon points='{point_list(outline)}' fill='{color}'/>\n"
-  }
-}
-
-pub fn plain_cords(picture: Picture) -> List<Shape> {
-  picture.strands().map(strand => Shape.cord(strand.points, inks.rope))
-}
-
-// Takes a color for each strand. A blank one is white inside its outline.
-pub fn colored_cords(picture: Picture, colors: [Color?]) -> List<Shape> {
-  strands = picture.strands()
-  List.filled_by(strands.size, i => Shape.cord(strands[i].points, inks.strand(colors[i])))
-}
-
-// The scale at which a picture just fits in a square.
-pub fn fitting_scale(picture: Picture, side: F64) -> F64 {
-  side / (bounding_square(picture.points()).side + cord_width)
-}
-
-// Where a picture's point is printed, in a figure that has this center and scale.
-pub fn on_page(picture: Picture, center: Point, scale: F64, point: Point) -> Point {
-  center + (point - bounding_square(picture.points()).center) * scale
-}
-
-// Puts shapes that are in a picture's own units on the page, with the picture's center at `center`.
-// Fails if its gaps can't be made wide enough to see at this scale, on a page of this width.
+// Fails if its gaps can't be made wide enough to see, on a page of this width.
 pub fn figure(
-  picture: Picture,
-  center: Point,
-  scale: F64,
-  shapes: [Shape],
-  print_width: PrintWidth = usual_width,
-) -> Html {
-  figure_at(center - bounding_square(picture.points()).center * scale, scale, shapes, print_width)
-}
-
-// Like `figure`, with the shapes' own origin at `shift`.
-pub fn figure_at(
-  shift: Point,
-  scale: F64,
+  placement: Placement,
   shapes: [Shape],
   print_width: PrintWidth = usual_width,
 ) -> Html {
   // An enlarged page keeps the usual page's cords, since its gaps only grow.
-  millimeters_per_unit = F64(min(print_width, usual_width)) / F64(view_width)
-
-  // The gaps are measured with the same rounded numbers that are printed.
-  printed_scale = (scale * 10_000.0).round() / 10_000.0
-  cords = shapes.filter_map(shape => if shape is :cord(points, _) { rounded(points) } else { none })
-  width = gaps.printed_width(gaps.narrowest_span(cords), printed_scale * millimeters_per_unit)
-
-  """
-    <g class="figure" transform="translate({number(shift.x)} {number(shift.y)}) scale({printed_scale.to_fixed(4)})" fill="none" stroke-linecap="round" stroke-linejoin="round">
-    {Html.join(shapes.map(shape => drawn(shape, width)))}</g>
-
-    """
+  figures.svg(placement, shapes, F64(min(print_width, usual_width)) / F64(view_width))
 }

@@ -1,6 +1,7 @@
 // The page that the reader gets.
 import markup
 import vectors { vec2 }
+import ./figures { Placement }
 import ./gaps { TooCrowded }
 import ./paper { PrintWidth, body_bottom, body_top, page_width }
 import ./picture { Picture }
@@ -31,7 +32,7 @@ pub fn page(
   side = min(width - 30.0, height - 48.0)
 
   // A small loop is enlarged only a little, so that all of the cords look about equally thick.
-  scales = pictures.map(picture => paper.fitting_scale(picture, side))
+  scales = pictures.map(picture => figures.fitting_scale(picture, side))
   largest_scale = 1.25 * (scales.min() else panic("a page has at least two loops"))
 
   var body = List<Html>()
@@ -39,8 +40,8 @@ pub fn page(
     center =
       vec2(width * (F64(i % columns) + 0.5), body_top + height * (F64(i / columns) + 0.5) - 16.0)
     baseline = center.y + side / 2.0 + 22.0
-    scale = min(scales[i], largest_scale)
-    body.push(paper.figure(picture, center, scale, paper.plain_cords(picture), print_width))
+    placement = Placement.of(picture, center, min(scales[i], largest_scale))
+    body.push(paper.figure(placement, figures.plain_cords(picture), print_width))
     body.extend(number_and_boxes(i + 1, center.x, baseline))
   }
 
