@@ -1,12 +1,12 @@
 // Lays out lettered loops four to a page, each with a few lines of print under it.
-import markup
 import vectors { vec2 }
 import ./coloring { Color }
 import ./figures { Placement }
 import ./forcing { Colors, Step }
 import ./geometry { Circle, Point }
 import ./letters
-import ./paper { body_bottom, body_top, page_width }
+import ./marks { Mark }
+import ./paper { body_bottom, body_top, body_width }
 import ./picture { Picture, cord_width }
 import ./puzzle { Recipe }
 import ./worksheet
@@ -19,7 +19,7 @@ pub data Card {
   ringed: Size? = none,   // the number of a crossing
 }
 
-const card_width = page_width / 2.0
+const card_width = body_width / 2.0
 const card_height = (body_bottom - body_top) / 2.0
 const heading_height = 24.0
 const line_height = 14.0
@@ -43,7 +43,7 @@ pub fn pages(title: Str, intro: [Str], recipe: Recipe, cards: [Card]) -> List<Te
 }
 
 // The picture, its letters and any ring keep to a square of this `side`, which hangs from `top`.
-fn drawn(card: Card, number: Int, top: Point, side: F64) -> List<Html> {
+fn drawn(card: Card, number: Int, top: Point, side: F64) -> List<Mark> {
   picture = card.picture
   center = top + vec2(0.0, side / 2.0)
   scale = figures.fitting_scale(picture, side - 6.0)
@@ -51,30 +51,30 @@ fn drawn(card: Card, number: Int, top: Point, side: F64) -> List<Html> {
   spots = letters.place(picture, scale, side)
 
   // A ring lies under the cords, so that it hides nothing.
-  var shapes = List<Html>()
+  var contents = List<Mark>()
   if card.ringed is some(crossing) {
     ring = ring_around(picture.gap_at(crossing), spots)
     middle = placement.on_page(ring.center)
     room = side / 2.0 - (middle - center).max_abs_component()
-    shapes.push(paper.ring(middle, min(ring.radius * scale, room)))
+    contents.push(marks.ring(middle, min(ring.radius * scale, room)))
   }
 
-  shapes.push(paper.figure(placement, figures.colored_cords(picture, card.colors)))
-  shapes.extend(letters.printed(placement, spots))
+  contents.push(Mark.figure(placement, figures.colored_cords(picture, card.colors)))
+  contents.extend(letters.printed(placement, spots))
 
   baseline = top.y + side + 14.0
   if card.verdict is some(verdict) {
-    shapes.push(paper.centered(paper.heading(top.x, baseline, 16, "{number}. {verdict}")))
+    contents.push(marks.centered_heading(top.x, baseline, 16, "{number}. {verdict}"))
   } else {
-    shapes.extend(worksheet.number_and_boxes(number, top.x, baseline))
+    contents.extend(worksheet.number_and_boxes(number, top.x, baseline))
   }
 
   for i, line in card.lines {
     y = baseline + 2.0 + line_height * F64(i + 1)
-    shapes.push(paper.centered(paper.text(top.x, y, 11, line)))
+    contents.push(marks.centered_text(top.x, y, 11, line))
   }
 
-  shapes
+  contents
 }
 
 // It stops short of the letters, which all lie outside the gap's own circle.

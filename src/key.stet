@@ -1,24 +1,24 @@
 // The answer key: each plain loop untangled a move at a time, and each knot colored.
-import markup
 import vectors { vec2 }
 import ./answer { Loop, Step }
 import ./coloring { Coloring, color_after }
 import ./figures { Placement, Shape }
 import ./inks
 import ./knots { Knot }
+import ./marks { Mark }
 import ./moves { Move }
-import ./paper { body_bottom, body_top, page_width }
+import ./paper { body_bottom, body_top, body_width }
 import ./picture { Picture }
 import ./puzzle { Puzzle }
 
 // A band across the page, drawn with its top at 0.
-type Row = List<Html>
+type Row = List<Mark>
 
 // The rows about one loop.
 data Section { title: Text, rows: List<Row> }
 
 const frames_per_row = 4
-const frame_width = page_width / F64(frames_per_row)
+const frame_width = body_width / F64(frames_per_row)
 const frame_side = frame_width - 22.0
 
 // A page holds four rows and two titles.
@@ -78,7 +78,7 @@ fn coloring_row(picture: Picture, knot: Knot, coloring: Coloring) -> Row {
   side = row_height - 14.0
   center = vec2(frame_width / 2.0, side / 2.0 + 4.0)
   placement = Placement.of(picture, center, figures.fitting_scale(picture, side))
-  var shapes: List<Html> = [paper.figure(placement, strands)]
+  var row: List<Mark> = [Mark.figure(placement, strands)]
 
   mixed = coloring.count(colors => colors.under_in != colors.under_out)
   lines = [
@@ -92,11 +92,11 @@ fn coloring_row(picture: Picture, knot: Knot, coloring: Coloring) -> Row {
   ]
   for i, line in lines {
     if not line.is_empty() {
-      shapes.push(paper.text(side + 36.0, 44.0 + 18.0 * F64(i), 13, line))
+      row.push(marks.text(side + 36.0, 44.0 + 18.0 * F64(i), 13, line))
     }
   }
 
-  shapes
+  row
 }
 
 // One picture of an untangling, with the move that comes next.
@@ -123,9 +123,9 @@ fn untangling_rows(start: Picture, steps: [Step]) -> List<Row> {
       "A plain circle!"
     }
 
-    edit shapes = rows[rows.size - 1]
-    shapes.push(paper.figure(Placement.of(frame.picture, center, scale), frame_shapes(frame)))
-    shapes.push(paper.centered(paper.text(center.x, frame_side + 22.0, 13, caption)))
+    edit row = rows[rows.size - 1]
+    row.push(Mark.figure(Placement.of(frame.picture, center, scale), frame_shapes(frame)))
+    row.push(marks.centered_text(center.x, frame_side + 22.0, 13, caption))
   }
 
   rows
@@ -148,8 +148,8 @@ fn frame_shapes(frame: Frame) -> List<Shape> {
 }
 
 // Fills each page with rows. A section that runs on to another page has its title there again.
-fn paginate(sections: [Section]) -> List<List<Html>> {
-  var done = List<List<Html>>(), page = List<Html>(), y = body_top
+fn paginate(sections: [Section]) -> List<List<Mark>> {
+  var done = List<List<Mark>>(), page = List<Mark>(), y = body_top
   for section in sections {
     for i, row in section.rows {
       needed = row_height + if i == 0 { title_height } else { 0.0 }
@@ -160,11 +160,11 @@ fn paginate(sections: [Section]) -> List<List<Html>> {
 
       if i == 0 or page.is_empty() {
         title = if i == 0 { section.title } else { "{section.title} (continued)" }
-        page.extend([paper.rule(y), paper.heading(0.0, y + 21.0, 16, title)])
+        page.extend([marks.rule(y, body_width), marks.heading(0.0, y + 21.0, 16, title)])
         y += title_height
       }
 
-      page.push(paper.lowered(y, row))
+      page.push(Mark.lowered(y, row))
       y += row_height
     }
   }

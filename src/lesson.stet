@@ -1,5 +1,4 @@
 // The page that teaches the moves and the coloring rule. Only its footer depends on the puzzle.
-import markup
 import vectors { vec2 }
 import ./closeups
 import ./figures { Placement, Shape }
@@ -7,7 +6,8 @@ import ./forcing { Colors }
 import ./knots { Knot }
 import ./layout
 import ./letters
-import ./paper { body_top, page_width }
+import ./marks { Mark }
+import ./paper { body_top, body_width }
 import ./picture { Picture }
 import ./puzzle { Recipe }
 import ./tangle { Tangle }
@@ -41,45 +41,48 @@ pub fn page(recipe: Recipe) -> Text {
   paper.page("How to Prove a Knot", intro, recipe, body)
 }
 
-fn section(top: F64, title: Str, shapes: [Html]) -> Html {
-  paper.lowered(body_top + top, [paper.rule(0.0), paper.heading(0.0, 21.0, 16, title)] + shapes)
+fn section(top: F64, title: Str, contents: [Mark]) -> Mark {
+  Mark.lowered(
+    body_top + top,
+    [marks.rule(0.0, body_width), marks.heading(0.0, 21.0, 16, title)] + contents,
+  )
 }
 
-fn prose(lines: [Str]) -> List<Html> {
-  List.filled_by(lines.size, i => paper.text(0.0, 42.0 + 18.0 * F64(i), 13, lines[i]))
+fn prose(lines: [Str]) -> List<Mark> {
+  List.filled_by(lines.size, i => marks.text(0.0, 42.0 + 18.0 * F64(i), 13, lines[i]))
 }
 
-fn caption(x: F64, y: F64, words: Str) -> Html { paper.centered(paper.text(x, y, 13, words)) }
+fn caption(x: F64, y: F64, words: Str) -> Mark { marks.centered_text(x, y, 13, words) }
 
 const closeup_scale = 0.17
 
-fn closeup(x: F64, y: F64, shapes: [Shape]) -> Html {
-  paper.figure(Placement { center: vec2(x, y), scale: closeup_scale }, shapes)
+fn closeup(x: F64, y: F64, shapes: [Shape]) -> Mark {
+  Mark.figure(Placement { center: vec2(x, y), scale: closeup_scale }, shapes)
 }
 
-fn middle_of(column: Size, columns: Size) -> F64 { page_width * (F64(column) + 0.5) / F64(columns) }
+fn middle_of(column: Size, columns: Size) -> F64 { body_width * (F64(column) + 0.5) / F64(columns) }
 
-fn moves() -> List<Html> {
+fn moves() -> List<Mark> {
   shown = [
     (closeups.twist(), "Untwist a curl."),
     (closeups.overlap(), "Pull back an overlap."),
     (closeups.slide(), "Slide over a crossing."),
   ]
 
-  var shapes =
+  var contents =
     prose(["Any way of moving the cord is made of these three moves, done forward or backward."])
   for i, (move, words) in shown {
     x = middle_of(i, shown.size)
-    shapes.push(closeup(x - 58.0, 106.0, move.before))
-    shapes.push(caption(x, 110.0, "→"))
-    shapes.push(closeup(x + 58.0, 106.0, move.after))
-    shapes.push(caption(x, 172.0, words))
+    contents.push(closeup(x - 58.0, 106.0, move.before))
+    contents.push(caption(x, 110.0, "→"))
+    contents.push(closeup(x + 58.0, 106.0, move.after))
+    contents.push(caption(x, 172.0, words))
   }
 
-  shapes
+  contents
 }
 
-fn rule(trefoil: Picture) -> List<Html> {
+fn rule(trefoil: Picture) -> List<Mark> {
   crossings = [
     (closeups.crossing(:blue, :blue, :blue), "One color: allowed."),
     (closeups.crossing(:blue, :red, :yellow), "All three: allowed."),
@@ -87,7 +90,7 @@ fn rule(trefoil: Picture) -> List<Html> {
     (closeups.curl(:red), "A curl has one color."),
   ]
 
-  var shapes = prose([
+  var contents = prose([
     "A strand is a piece of cord from one gap to the next. Color each strand blue, red or yellow.",
     "A crossing has to show one color or all three. A fully colored crossing with exactly two colors is a clash.",
     "So where just one of a crossing's strands is blank, the rule forces its color.",
@@ -97,17 +100,17 @@ fn rule(trefoil: Picture) -> List<Html> {
   center = vec2(middle_of(0, crossings.size + 1), 156.0)
   one_strand = figures.colored_cords(trefoil, [:red, none, none])
   placement = Placement.of(trefoil, center, figures.fitting_scale(trefoil, 94.0))
-  shapes.push(paper.figure(placement, one_strand))
-  shapes.push(caption(center.x, 222.0, "One strand, in red."))
+  contents.push(Mark.figure(placement, one_strand))
+  contents.push(caption(center.x, 222.0, "One strand, in red."))
   for i, (pieces, words) in crossings {
     x = middle_of(i + 1, crossings.size + 1)
-    shapes.extend([closeup(x, center.y, pieces), caption(x, 222.0, words)])
+    contents.extend([closeup(x, center.y, pieces), caption(x, 222.0, words)])
   }
 
-  shapes
+  contents
 }
 
-fn example(trefoil: Picture) -> List<Html> {
+fn example(trefoil: Picture) -> List<Mark> {
   frames: List<(Colors, Str)> = [
     ([none, none, none], "It has three strands."),
     ([:blue, none, none], "Choose blue for A."),
@@ -117,16 +120,16 @@ fn example(trefoil: Picture) -> List<Html> {
 
   scale = figures.fitting_scale(trefoil, 136.0)
   spots = letters.place(trefoil, scale, 150.0)
-  var shapes = prose([
+  var contents = prose([
     "At the end, check every crossing. Here each shows all three colors, so the trefoil is a knot.",
   ])
   for i, (colors, words) in frames {
     center = vec2(middle_of(i, frames.size), 128.0)
     placement = Placement.of(trefoil, center, scale)
-    shapes.push(paper.figure(placement, figures.colored_cords(trefoil, colors)))
-    shapes.extend(letters.printed(placement, spots))
-    shapes.push(caption(center.x, 222.0, words))
+    contents.push(Mark.figure(placement, figures.colored_cords(trefoil, colors)))
+    contents.extend(letters.printed(placement, spots))
+    contents.push(caption(center.x, 222.0, words))
   }
 
-  shapes
+  contents
 }

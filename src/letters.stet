@@ -1,11 +1,10 @@
 // Finds a spot for each strand's letter: right beside that strand, and plainly farther from the
 // others.
-import markup
 import vectors { vec2 }
 import ./figures { Placement }
 import ./gaps { TooCrowded }
 import ./geometry { Circle, Point, Polyline, bounding_square, distance }
-import ./paper
+import ./marks { Mark }
 import ./picture { Picture, cord_width }
 
 // In the page's units, this is just over 7 points. A roomy picture gets larger type.
@@ -22,10 +21,10 @@ const ample_plainness = 3.0
 pub fn name(strand: Size) -> Char { Char(u8('A' + strand)) }
 
 // Prints the letters for a figure that has this placement.
-pub fn printed(placement: Placement, letters: [Circle]) -> List<Html> {
+pub fn printed(placement: Placement, letters: [Circle]) -> List<Mark> {
   List.filled_by(letters.size, strand => {
     spot = placement.on_page(letters[strand].center)
-    paper.capital(spot, letters[strand].radius * placement.scale / radius_per_size, name(strand))
+    marks.capital(spot, letters[strand].radius * placement.scale / radius_per_size, name(strand))
   })
 }
 

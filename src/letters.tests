@@ -1,3 +1,4 @@
+import ./paper
 import ./puzzle { Recipe }
 import ./sheet { read_sheet }
 
@@ -8,7 +9,7 @@ test "each letter plainly names its strand, and touches nothing" {
     picture = solved.picture
     scale = figures.fitting_scale(picture, 340.0)
     placement = Placement.of(picture, vec2(300.0, 400.0), scale)
-    body = [paper.figure(placement, figures.plain_cords(picture))]
+    body = [Mark.figure(placement, figures.plain_cords(picture))]
       + printed(placement, place(picture, scale, 350.0))
     read_sheet(paper.page("Letters", [], recipe, body)).figures[0].check_letters()
   }

@@ -1,9 +1,9 @@
 // The page that the reader gets.
-import markup
 import vectors { vec2 }
 import ./figures { Placement }
 import ./gaps { TooCrowded }
-import ./paper { PrintWidth, body_bottom, body_top, page_width }
+import ./marks { Mark }
+import ./paper { PrintWidth, body_bottom, body_top, body_width }
 import ./picture { Picture }
 import ./puzzle { LoopCount, Recipe }
 
@@ -19,33 +19,31 @@ table column_count(loops: LoopCount) -> Int {
 }
 
 // This is given the pictures alone, so that it can't give an answer away.
-pub fn page(
-  recipe: Recipe,
-  pictures: [Picture],
-  print_width: PrintWidth = paper.usual_width,
-) -> Text {
+pub fn page(recipe: Recipe, pictures: [Picture], width: PrintWidth = paper.usual_width) -> Text {
   require pictures.size == recipe.loops
 
   columns = column_count(recipe.loops)
-  width = page_width / F64(columns)
-  height = (body_bottom - body_top) / F64(pictures.size.ceil_div(columns))
-  side = min(width - 30.0, height - 48.0)
+  column_width = body_width / F64(columns)
+  row_height = (body_bottom - body_top) / F64(pictures.size.ceil_div(columns))
+  side = min(column_width - 30.0, row_height - 48.0)
 
   // A small loop is enlarged only a little, so that all of the cords look about equally thick.
   scales = pictures.map(picture => figures.fitting_scale(picture, side))
   largest_scale = 1.25 * (scales.min() else panic("a page has at least two loops"))
 
-  var body = List<Html>()
+  var body = List<Mark>()
   for i, picture in pictures {
-    center =
-      vec2(width * (F64(i % columns) + 0.5), body_top + height * (F64(i / columns) + 0.5) - 16.0)
+    center = vec2(
+      column_width * (F64(i % columns) + 0.5),
+      body_top + row_height * (F64(i / columns) + 0.5) - 16.0,
+    )
     baseline = center.y + side / 2.0 + 22.0
     placement = Placement.of(picture, center, min(scales[i], largest_scale))
-    body.push(paper.figure(placement, figures.plain_cords(picture), print_width))
+    body.push(Mark.figure(placement, figures.plain_cords(picture)))
     body.extend(number_and_boxes(i + 1, center.x, baseline))
   }
 
-  paper.page("Knot or Just a Tangle?", intro, recipe, body, print_width)
+  paper.page("Knot or Just a Tangle?", intro, recipe, body, width)
 }
 
 // The least width at which the page can be read.
@@ -64,10 +62,10 @@ pub fn least_width(recipe: Recipe, pictures: [Picture]) -> PrintWidth {
   fail TooCrowded {}
 }
 
-pub fn number_and_boxes(number: Int, middle: F64, baseline: F64) -> List<Html> {
+pub fn number_and_boxes(number: Int, middle: F64, baseline: F64) -> List<Mark> {
   [
-    paper.heading(middle - 102.0, baseline, 16, "{number}."),
-    paper.checkbox(middle - 70.0, baseline, "knot"),
-    paper.checkbox(middle - 10.0, baseline, "just a tangle"),
+    marks.heading(middle - 102.0, baseline, 16, "{number}."),
+    marks.checkbox(middle - 70.0, baseline, "knot"),
+    marks.checkbox(middle - 10.0, baseline, "just a tangle"),
   ]
 }
