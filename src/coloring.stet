@@ -22,6 +22,11 @@ pub fn color_after(coloring: [CrossingColors], pass: Pass) -> Color {
   if pass.is_over { coloring[pass.crossing].over } else { coloring[pass.crossing].under_out }
 }
 
+// The color of each strand, by its number. A pupil's colors can be blank, but none of these is.
+pub fn strand_colors(diagram: Diagram, coloring: [CrossingColors]) -> List<Color?> {
+  diagram.strand_starts().map(at => some(color_after(coloring, diagram.passes[at])))
+}
+
 // Whether the cord changes color only where it goes under, every crossing shows one color or all
 // three, and more than one color is used.
 pub fn shows_knotted(diagram: Diagram, coloring: [CrossingColors]) -> Bool {

@@ -69,6 +69,16 @@ pub fn Diagram.underpass(self, crossing: Size) -> Size {
     else panic("the diagram has this crossing")
 }
 
+// A strand is the cord from one underpass to the next. This lists the pass where each begins, and
+// so gives the strands their numbers, which pictures, colors, letters and crossings all go by.
+pub fn Diagram.strand_starts(self) -> List<Size> { @edges().filter(at => not @passes[at].is_over) }
+
+// The number of the strand that an edge is part of. The last strand runs on past the first pass.
+pub fn Diagram.strand_along(self, edge: Size) -> Size {
+  starts = @strand_starts()
+  starts.find_last_where(start => start <= edge) else starts.size - 1
+}
+
 // Walks to the end of a side, and turns left onto the other cord.
 fn Diagram.side_after(self, side: Side) -> Side {
   corner = if side.is_left { @next(side.edge) } else { side.edge }

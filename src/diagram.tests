@@ -12,6 +12,12 @@ test "a trefoil has three petals, a middle and an outside" {
 
 test "a figure 8 has two lobes and an outside" { expect face_sizes("A< a>") == [1, 1, 2] }
 
+test "strands are numbered from the first underpass, and the last runs on past the start" {
+  diagram = Diagram.from_code("A< B> D< d> C< a> b< c>")
+  expect diagram.strand_starts() == [3, 5, 6, 7]
+  expect diagram.edges().map(edge => diagram.strand_along(edge)) == [3, 3, 3, 0, 0, 1, 2, 3]
+}
+
 test "a code that can't be drawn on paper isn't planar" {
   expect not Diagram.from_code(each("A< B< a> b>", "A< b< C< a> B> c>")).is_planar()
   expect Diagram.circle().is_planar()

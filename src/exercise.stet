@@ -1,6 +1,6 @@
 // A loop with its start. One can't be made unless forced steps from that start give its answer.
 import ./answer { Loop }
-import ./coloring { Color, color_after }
+import ./coloring { Color, strand_colors }
 import ./forcing {
   Colors, Crossing, Step, are_forced, can_go_on, crossings_of, filled_in, has_clash, is_full,
   is_part_of, reached,
@@ -38,8 +38,7 @@ pub fn Exercise.new(take solved: Loop, take start: Colors) -> Exercise {
 // The color that the key gives each of a knot's strands. It's none for a tangle.
 pub fn key_colors(solved: Loop) -> Colors? {
   :knotted(_, coloring) = solved.answer else return none
-  underpasses = solved.picture.diagram.passes.filter(pass => not pass.is_over)
-  underpasses.map(pass => some(color_after(coloring, pass)))
+  strand_colors(solved.picture.diagram, coloring)
 }
 
 fn is_sound(crossings: [Crossing], start: [Color?], key: Colors?) -> Bool {

@@ -14,13 +14,13 @@ pub type Shape =
   | patch(List<Point>, Text)  // fills an outline
 
 pub fn plain_cords(picture: Picture) -> List<Shape> {
-  picture.strands().map(strand => Shape.cord(strand.points, inks.rope))
+  picture.strands().map(strand => Shape.cord(strand, inks.rope))
 }
 
 // Takes a color for each strand. A blank one is white inside its outline.
 pub fn colored_cords(picture: Picture, colors: [Color?]) -> List<Shape> {
   strands = picture.strands()
-  List.filled_by(strands.size, i => Shape.cord(strands[i].points, inks.strand(colors[i])))
+  List.filled_by(strands.size, i => Shape.cord(strands[i], inks.strand(colors[i])))
 }
 
 // Where a figure goes on the page, and how large it is.

@@ -1,9 +1,9 @@
 // Coloring as a pupil does it: a strand at a time, wherever the rule leaves no choice. Strands are
-// numbered along the cord, from the one that begins at the diagram's first underpass.
+// numbered as in `Diagram.strand_starts`.
 part any_order
 
 import ./coloring { Color, third }
-import ./diagram { Diagram, Pass }
+import ./diagram { Diagram }
 
 // The strands that meet at a crossing. The one on top may also be one of the others, as at a curl.
 pub data Crossing { over: Size, under_in: Size, under_out: Size }
@@ -18,16 +18,11 @@ pub fn crossings_of(diagram: Diagram) -> List<Crossing> {
   List.filled_by(diagram.crossing_count(), number => {
     under = diagram.underpass(number)
     Crossing {
-      over: strand_along(diagram, diagram.partner(under)),
-      under_in: strand_along(diagram, diagram.previous(under)),
-      under_out: strand_along(diagram, under),
+      over: diagram.strand_along(diagram.partner(under)),
+      under_in: diagram.strand_along(diagram.previous(under)),
+      under_out: diagram.strand_along(under),
     }
   })
-}
-
-fn strand_along(diagram: Diagram, edge: Size) -> Size {
-  begun = diagram.passes[..edge + 1].count(pass => not pass.is_over)
-  (begun - 1).floor_mod(diagram.crossing_count())
 }
 
 // Each of the strands once, in order along the cord.

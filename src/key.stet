@@ -1,7 +1,7 @@
 // The answer key: each plain loop untangled a move at a time, and each knot colored.
 import vectors { vec2 }
 import ./answer { Loop, Step }
-import ./coloring { Coloring, color_after }
+import ./coloring { Coloring, strand_colors }
 import ./figures { Placement, Shape }
 import ./inks
 import ./knots { Knot }
@@ -70,15 +70,11 @@ fn section(number: Int, solved: Loop) -> Section {
 }
 
 fn coloring_row(picture: Picture, knot: Knot, coloring: Coloring) -> Row {
-  strands = picture.strands().map(strand => {
-    color = color_after(coloring, picture.diagram.passes[strand.first_edge])
-    Shape.cord(strand.points, inks.strand(color))
-  })
-
+  cords = figures.colored_cords(picture, strand_colors(picture.diagram, coloring))
   side = row_height - 14.0
   center = vec2(frame_width / 2.0, side / 2.0 + 4.0)
   placement = Placement.of(picture, center, figures.fitting_scale(picture, side))
-  var row: List<Mark> = [Mark.figure(placement, strands)]
+  var row: List<Mark> = [Mark.figure(placement, cords)]
 
   mixed = coloring.count(colors => colors.under_in != colors.under_out)
   lines = [

@@ -33,7 +33,7 @@ pub fn printed(placement: Placement, letters: [Circle]) -> List<Mark> {
 pub fn place(picture: Picture, scale: F64, side: F64) -> List<Circle> {
   radius = radius_per_size * max(least_type_size / scale, 1.1 * cord_width)
   center = bounding_square(picture.points()).center
-  strands = picture.strands().map(strand => Polyline(strand.points))
+  strands = picture.strands().map(strand => Polyline(strand))
   var taken = List.filled_by(picture.diagram.crossing_count(), number => picture.gap_at(number))
   var letters = List.filled(strands.size, Circle { center, radius })
 

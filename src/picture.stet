@@ -122,18 +122,13 @@ pub fn Picture.gap_at(self, crossing: Size) -> Circle {
   Circle { center: @point_past(under, 0.0), radius: @cut(under) }
 }
 
-// A piece of cord that runs from one underpass to the next.
-pub data Strand { first_edge: Size, points: List<Point> }
+// All of the cord that's drawn, as the points of each strand, by its number. A plain circle is one
+// strand, whose ends meet.
+pub fn Picture.strands(self) -> List<List<Point>> {
+  if @meetings.is_empty() { return [@line.points] }
 
-// All of the cord that's drawn. A plain circle is one strand, whose ends meet.
-pub fn Picture.strands(self) -> List<Strand> {
-  if @meetings.is_empty() { return [Strand { first_edge: 0, points: @line.points }] }
-
-  underpasses = @diagram.edges().filter(at => not @diagram.passes[at].is_over)
-  List.filled_by(underpasses.size, i => Strand {
-    first_edge: underpasses[i],
-    points: @visible_between(underpasses[i], underpasses[(i + 1) % underpasses.size]),
-  })
+  starts = @diagram.strand_starts()
+  List.filled_by(starts.size, i => @visible_between(starts[i], starts[(i + 1) % starts.size]))
 }
 
 // The cord from one pass to another, stopping short of either if it's an underpass.

@@ -45,11 +45,12 @@ test "cords that nearly touch are refused" {
 test "a trefoil is drawn as three strands, whose ends stop clear of the cord above" {
   picture = Picture.of(Diagram.from_code(trefoil), trefoil_curve(150.0)) else panic("refused")
   strands = picture.strands()
-  expect strands.map(strand => strand.first_edge) == [1, 3, 5]
+  expect strands.size == 3 and picture.diagram.strand_starts() == [1, 3, 5]
   for i, strand in strands {
+    expect strand == picture.visible_between([1, 3, 5][i], [3, 5, 1][i])
     for j, other in strands {
       if i == j { continue }
-      nearest = strand.points.flat_map(a => other.points.map(b => distance(a, b)))
+      nearest = strand.flat_map(a => other.map(b => distance(a, b)))
       expect nearest.all(it => it > 1.3 * cord_width)
       expect nearest.any(it => it < 1.5 * cord_width)
     }

@@ -15,7 +15,7 @@ test "loops go four to a page, with their numbers, boxes and starts, and no hint
     for i, figure in printed.figures {
       number = 4 * page + i + 1
       expect figure.strands.map(it => it.points)
-        == pictures[number - 1].strands().map(strand => strand.points.map(it => it.map(F64.round)))
+        == pictures[number - 1].strands().map(strand => strand.map(it => it.map(F64.round)))
       expect figure.strands.map(it => it.color).join(" ")
         == "#1b3f9e #ffffff #ffffff #f0604d #ffffff #f0d500 #ffffff"
 

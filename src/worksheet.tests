@@ -10,8 +10,7 @@ test "on a page of any size, each loop has its own number and boxes under it, an
     expect printed.figures.size == loops
 
     for i, figure in printed.figures {
-      expect figure.strands[0].points
-        == pictures[i].strands()[0].points.map(it => it.map(F64.round))
+      expect figure.strands[0].points == pictures[i].strands()[0].map(it => it.map(F64.round))
       expect figure.marked.is_empty() and figure.patch.is_empty()
       expect figure.letters.is_empty() and figure.rings.is_empty()
       expect printed.words_under(figure) == ["{i + 1}.", "[ ]", "knot", "[ ]", "just a tangle"]
