@@ -5,9 +5,10 @@ import ./knots { Knot }
 import ./moves { Move }
 import ./picture { Picture }
 
-pub data Step { move: Move, after: Picture }
+// One step of an untangling.
+pub data DrawnMove { move: Move, after: Picture }
 
-pub type Answer = unknotted(List<Step>) | knotted(Knot, Coloring)
+pub type Answer = unknotted(List<DrawnMove>) | knotted(Knot, Coloring)
 
 pub type Loop { pub readonly picture: Picture, pub readonly answer: Answer }
   claim is_justified(@picture, @answer)
@@ -16,11 +17,11 @@ pub type Loop { pub readonly picture: Picture, pub readonly answer: Answer }
   claim if @answer is :unknotted(steps) { is_untangling(@picture, steps) }
 
 // What's pictured after some of the steps.
-spec fn pictured(start: Picture, steps: [Step], done: Int) -> Diagram {
+spec fn pictured(start: Picture, steps: [DrawnMove], done: Int) -> Diagram {
   if 0 < done <= steps.size { steps[done - 1].after.diagram } else { start.diagram }
 }
 
-spec fn is_untangling(start: Picture, steps: [Step]) -> Bool {
+spec fn is_untangling(start: Picture, steps: [DrawnMove]) -> Bool {
   pictured(start, steps, steps.size).passes.is_empty() and every i, step in steps {
     moves.is_step(pictured(start, steps, i), step.move, step.after.diagram)
   }
@@ -53,7 +54,7 @@ fn is_justified(picture: Picture, answer: Answer) -> Bool {
 }
 
 // Whether each step's picture shows what its move leaves, down to a plain circle.
-fn is_drawn_by(start: Picture, steps: [Step]) -> Bool {
+fn is_drawn_by(start: Picture, steps: [DrawnMove]) -> Bool {
   claim if result { is_untangling(start, steps) }
 
   var diagram = start.diagram

@@ -9,10 +9,10 @@ fn drawn(code: Str) -> Picture {
   layout.draw(Tangle(Diagram.from_code(code))) else panic("not drawn")
 }
 
-fn steps(middle: Str) -> List<Step> {
+fn steps(middle: Str) -> List<DrawnMove> {
   [
-    Step { move: :pull_apart(0, 3), after: drawn(middle) },
-    Step { move: :untwist(0), after: drawn("") },
+    DrawnMove { move: :pull_apart(0, 3), after: drawn(middle) },
+    DrawnMove { move: :untwist(0), after: drawn("") },
   ]
 }
 

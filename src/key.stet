@@ -1,6 +1,6 @@
 // The answer key: each plain loop untangled a move at a time, and each knot colored.
 import vectors { vec2 }
-import ./answer { Loop, Step }
+import ./answer { Loop, DrawnMove }
 import ./coloring { Coloring, strand_colors }
 import ./figures { Placement, Shape }
 import ./inks
@@ -98,7 +98,7 @@ fn coloring_row(picture: Picture, knot: Knot, coloring: Coloring) -> Row {
 // One picture of an untangling, with the move that comes next.
 data Frame { picture: Picture, move: Move? }
 
-fn untangling_rows(start: Picture, steps: [Step]) -> List<Row> {
+fn untangling_rows(start: Picture, steps: [DrawnMove]) -> List<Row> {
   pictures = [start] + steps.map(step => step.after)
   frames =
     List.filled_by(pictures.size, i => Frame { picture: pictures[i], move: steps.get(i)?.move })

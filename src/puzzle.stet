@@ -1,6 +1,6 @@
 // Makes a page of loops, some plain and some knotted, that all look equally messy.
 import random { Rng }
-import ./answer { Loop, Step }
+import ./answer { Loop, DrawnMove }
 import ./coloring
 import ./diagram { Diagram }
 import ./knots { Knot }
@@ -138,11 +138,11 @@ fn plain_loop(start: Tangle) -> Loop? {
   solution = try untangle(start)
   picture = try layout.draw(start)
 
-  var tangle = start, steps = List<Step>()
+  var tangle = start, steps = List<DrawnMove>()
   for move in solution {
     tangle = tangle.after(move)
     before = steps.last()?.after else picture
-    steps.push(Step { move, after: try layout.draw_after(before, tangle) })
+    steps.push(DrawnMove { move, after: try layout.draw_after(before, tangle) })
   }
 
   Loop(picture, :unknotted(steps))

@@ -43,7 +43,7 @@ fn starting_sets(crossings: [Crossing], size: Size) -> List<StrandSet> {
   var sets = List<StrandSet>()
   for set in 0..everything {
     if set.count_ones() != size or meeting.any(strands => (strands & ~set) == 0) { continue }
-    if reached(meeting, set) == everything { sets.push(set) }
+    if spread_from(meeting, set) == everything { sets.push(set) }
   }
 
   sets
@@ -51,7 +51,8 @@ fn starting_sets(crossings: [Crossing], size: Size) -> List<StrandSet> {
 
 fn only(strand: Size) -> StrandSet { 1 << strand }
 
-fn reached(meeting: [StrandSet], start: StrandSet) -> StrandSet {
+// The strands that are colored when no more are forced.
+fn spread_from(meeting: [StrandSet], start: StrandSet) -> StrandSet {
   var colored = start
   while meeting.first_where(strands => (strands & ~colored).count_ones() == 1) is some(forcing) {
     colored |= forcing
