@@ -2,7 +2,6 @@
 // others.
 import vectors { vec2 }
 import ./figures { Placement }
-import ./gaps { TooCrowded }
 import ./geometry { Circle, Point, Polyline, bounding_square, distance }
 import ./marks { Mark }
 import ./picture { Picture, cord_width }
@@ -17,6 +16,9 @@ const radius_per_size = 0.6
 // are so plain that more wouldn't help.
 const least_plainness = 1.2
 const ample_plainness = 3.0
+
+// A letter has no spot where it plainly names its strand. No recipe is known to end this way.
+pub data NoRoom {}
 
 pub fn name(strand: Size) -> Char { Char(u8('A' + strand)) }
 
@@ -45,8 +47,8 @@ pub fn place(picture: Picture, scale: F64, side: F64) -> List<Circle> {
     })
 
     rated = free.map(spot => (spot, room_from_others(spot, strands, strand) / radius))
-    (spot, plainness) = rated.max_by(it => min(it.1, ample_plainness)) else fail TooCrowded {}
-    if plainness < least_plainness { fail TooCrowded {} }
+    (spot, plainness) = rated.max_by(it => min(it.1, ample_plainness)) else fail NoRoom {}
+    if plainness < least_plainness { fail NoRoom {} }
 
     letters[strand].center = spot
     taken.push(letters[strand])

@@ -17,5 +17,5 @@ test "each letter plainly names its strand, and touches nothing" {
 
 test "a picture that's too small for its letters is refused" {
   picture = puzzle.make(Recipe { seed: 1, loops: 2, crossings: 13 }).loops[0].picture
-  expect place(picture, figures.fitting_scale(picture, 100.0), 200.0) fails TooCrowded {}
+  expect place(picture, figures.fitting_scale(picture, 100.0), 200.0) fails NoRoom {}
 }

@@ -5,6 +5,7 @@ import system
 import ./gaps
 import ./key
 import ./lesson
+import ./letters
 import ./paper { PrintWidth }
 import ./practice
 import ./puzzle { CrossingCount, LoopCount, Recipe }
@@ -31,39 +32,34 @@ Options is cli.Cli { folder as "FOLDER", width as "--width MM" }
 // A seed that's chosen for the user is short enough to copy from a printed page.
 const fresh_seeds = 1_000_000
 
+data File { name: Text, svg: Text }
+
 // Each file's name holds the whole recipe, so a page is never replaced by one of another puzzle.
-fn file_name(recipe: Recipe, page: Str) -> Text {
-  "knots-{recipe.seed}-{recipe.loops}x{recipe.crossings}-{page}.svg"
+fn file(recipe: Recipe, page: Str, take svg: Text) -> File {
+  File { name: "knots-{recipe.seed}-{recipe.loops}x{recipe.crossings}-{page}.svg", svg }
 }
 
-fn numbered(recipe: Recipe, kind: Str, pages: [Text]) -> List<(Text, Text)> {
-  List.filled_by(pages.size, i => (file_name(recipe, "{kind}-{(i + 1).zero_pad(2)}"), pages[i]))
+fn numbered(recipe: Recipe, kind: Str, pages: [Text]) -> List<File> {
+  List.filled_by(pages.size, i => file(recipe, "{kind}-{(i + 1).zero_pad(2)}", pages[i]))
 }
 
-// The puzzle can be read at its usual width, but not at this one.
-data TooNarrow { width: PrintWidth, least_width: PrintWidth }
-
-// The name and contents of each file. The teacher's pages come first, so that a run that's cut
-// short leaves no page for pupils without all of them.
-fn files_for(recipe: Recipe, has_lesson: Bool, copy_width: PrintWidth?) -> List<(Text, Text)> {
+// The teacher's pages come first, so that a run that's cut short leaves no page for pupils without
+// all of them.
+fn files_for(recipe: Recipe, has_lesson: Bool, copy_width: PrintWidth?) -> List<File> {
   made = puzzle.make(recipe)
   var files = numbered(recipe, "key", key.pages(made))
   if has_lesson {
     exercises = starts.choose(made)
     posed = exercises.map(it => (it.solved.picture, it.start))
     files += numbered(recipe, "worked", worked.pages(recipe, exercises))
-    files.push((file_name(recipe, "lesson"), lesson.page(recipe)))
+    files.push(file(recipe, "lesson", lesson.page(recipe)))
     files += numbered(recipe, "color", practice.pages(recipe, posed))
   }
 
   pictures = made.loops.map(it => it.picture)
-  files.push((file_name(recipe, "puzzle"), worksheet.page(recipe, pictures)))
+  files.push(file(recipe, "puzzle", worksheet.page(recipe, pictures)))
   if copy_width is some(width) {
-    resized = worksheet.page(recipe, pictures, width) catch gaps.TooCrowded(_) {
-      fail TooNarrow { width, least_width: worksheet.least_width(recipe, pictures) }
-    }
-
-    files.push((file_name(recipe, "puzzle-{width}mm"), resized))
+    files.push(file(recipe, "puzzle-{width}mm", worksheet.resized(recipe, pictures, width)))
   }
 
   files
@@ -77,13 +73,13 @@ pub proof fn copy_changes_no_other_page(recipe: Recipe, has_lesson: Bool, width:
   }
 }
 
-spec fn is_one_more(files: [(Text, Text)], others: [(Text, Text)]) -> Bool {
+spec fn is_one_more(files: [File], others: [File]) -> Bool {
   files.size == others.size + 1 and files[..others.size] == others
 }
 
-fn save(folder: Path, files: [(Text, Text)]) {
+fn save(folder: Path, files: [File]) {
   io.make_folders(folder)
-  for (name, svg) in files { io.save("{folder}/{name}", svg) }
+  for each in files { io.save("{folder}/{each.name}", each.svg) }
 }
 
 fn main() -> u8 {
@@ -92,19 +88,20 @@ fn main() -> u8 {
   recipe = Recipe { seed, loops: options.loops, crossings: options.crossings }
 
   files = files_for(recipe, options.lesson, options.width) catch e {
-    problem: LogLine = match e {
-      puzzle.GaveUp(_) | gaps.TooCrowded(_) => "couldn't fill the page"
-      starts.NoCommonMix(_) => "the loops can't all start with the same colors"
-      TooNarrow(narrow) => return io.report(
-        1,
-        "knots: the crossings would be too small to read at {narrow.width} mm with seed {seed}, so try --width {narrow.least_width} or more, or fewer loops or crossings",
+    (problem, advice): (LogLine, LogLine) = match e {
+      puzzle.GaveUp(_) | gaps.TooCrowded(_) | letters.NoRoom(_) =>
+        ("couldn't fill the page", "another")
+      starts.NoCommonMix(_) => ("the loops can't all start with the same colors", "another")
+      worksheet.TooNarrow(narrow) => (
+        "the crossings would be too small to read at {narrow.width} mm",
+        "--width {narrow.least_width} or more, or fewer loops or crossings",
       )
     }
 
-    return io.report(1, "knots: {problem} with seed {seed}, so try another")
+    return io.report(1, "knots: {problem} with seed {seed}, so try {advice}")
   }
 
   save(options.folder.path(), files) catch e { return io.report(1, "knots: {e}") }
-  for (name, _) in files { Console.print("{options.folder}/{name}") }
+  for each in files { Console.print("{options.folder}/{each.name}") }
   0
 }

@@ -130,10 +130,8 @@ test "whichever page can't be saved, only the ones before it are" with scenarios
 
 // Making real pages is too slow to repeat for every fault, so this saves short ones.
 fn save_short_pages() -> u8 {
-  save("out", ["key-01", "key-02", "puzzle"].map(name => (Text(name), "all of {name}"))) catch _ {
-    return 1
-  }
-
+  files = ["key-01", "key-02", "puzzle"].map(name => File { name, svg: "all of {name}" })
+  save("out", files) catch _ { return 1 }
   0
 }
 

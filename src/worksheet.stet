@@ -46,12 +46,25 @@ pub fn page(recipe: Recipe, pictures: [Picture], width: PrintWidth = paper.usual
   paper.page("Knot or Just a Tangle?", intro, recipe, body, width)
 }
 
-// The least width at which the page can be read.
-pub fn least_width(recipe: Recipe, pictures: [Picture]) -> PrintWidth {
+// The page can be read at its usual width, but not at this one.
+pub data TooNarrow { width: PrintWidth, least_width: PrintWidth }
+
+// A copy of a page that has already been made at the usual width.
+pub fn resized(recipe: Recipe, pictures: [Picture], width: PrintWidth) -> Text {
   require pictures.size == recipe.loops
-  claim if succeeds { page(recipe, pictures, result) succeeds }
+
+  page(recipe, pictures, width) catch TooCrowded(_) {
+    least = least_width(recipe, pictures) else panic("the page fits at its usual width")
+    fail TooNarrow { width, least_width: least }
+  }
+}
+
+// The least width at which the page can be read, if there is one.
+fn least_width(recipe: Recipe, pictures: [Picture]) -> PrintWidth? {
+  require pictures.size == recipe.loops
+  claim if result is some(least) { page(recipe, pictures, least) succeeds }
   claim every width: PrintWidth {
-    if page(recipe, pictures, width) succeeds { succeeds and result <= width }
+    if page(recipe, pictures, width) succeeds { result is some(least) and least <= width }
   }
 
   for width in paper.min_width..=paper.max_width {
@@ -59,7 +72,7 @@ pub fn least_width(recipe: Recipe, pictures: [Picture]) -> PrintWidth {
     return width
   }
 
-  fail TooCrowded {}
+  none
 }
 
 pub fn number_and_boxes(number: Int, middle: F64, baseline: F64) -> List<Mark> {
