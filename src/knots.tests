@@ -1,5 +1,5 @@
 import ./coloring
-import ./jones { knot_name }
+import ./testing/jones { knot_name }
 
 test "each knot is the one that it's named for" {
   knot = each(Knot.all)

@@ -1,9 +1,9 @@
 import ./geometry { Point }
-import ./jones { knot_name }
-import ./marker { colors_of }
-import ./proofreader { check_in_gray }
-import ./reader { Figure }
-import ./sheet { Sheet, read_sheet }
+import ./testing/coloring_checks { colors_of }
+import ./testing/figure_reader { Figure }
+import ./testing/jones { knot_name }
+import ./testing/page_checks { check_in_gray }
+import ./testing/page_reader { Sheet, read_sheet }
 
 const recipe = Recipe { seed: 1, loops: 6, crossings: 10 }
 

@@ -1,6 +1,6 @@
 import ./paper
 import ./puzzle { Recipe }
-import ./sheet { read_sheet }
+import ./testing/page_reader { read_sheet }
 
 test "each letter plainly names its strand, and touches nothing" {
   set_time_limit(120s)

@@ -4,9 +4,10 @@ import server/scenarios {
 }
 import vectors { vec2 }
 import ./knots { Knot }
-import ./marker { Findings, mark }
-import ./proofreader { check_copy, check_page, proofread }
-import ./sheet { Sheet, read_sheet }
+import ./testing/coloring_checks { Findings, mark }
+import ./testing/key_checks { proofread }
+import ./testing/page_checks { check_copy, check_page }
+import ./testing/page_reader { Sheet, read_sheet }
 
 fn with_tool(scene: fn()) {
   scenarios.run(main, autostart: false, files: [("taken", "a file")], scene)

@@ -1,5 +1,5 @@
 import ./geometry
-import ./sheet { read_sheet }
+import ./testing/page_reader { read_sheet }
 
 fn pictures_for(recipe: Recipe) -> List<Picture> { puzzle.make(recipe).loops.map(it => it.picture) }
 

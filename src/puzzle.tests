@@ -1,5 +1,5 @@
-import ./jones { jones, polynomial }
 import ./scramble { look_of }
+import ./testing/jones { jones, polynomial }
 
 test "each answer agrees with the loop's Jones polynomial" {
   puzzle = make(Recipe { seed: each(1, 2), loops: 4, crossings: each(7, 10) })

@@ -1,7 +1,7 @@
 import random
 import ./coloring
-import ./jones { jones }
 import ./knots { Knot }
+import ./testing/jones { jones }
 
 fn starting_diagram(knot: Knot?) -> Diagram {
   if knot is some(chosen) { chosen.diagram() } else { Diagram.circle() }

@@ -1,6 +1,7 @@
 import ./puzzle { Recipe }
 
-// A slow model, from the ticket's words. It shares only the list of crossings with the code.
+// A slow model of the rules for a start. Keep it apart from the code that it checks, with which it
+// shares only the list of crossings and the key's colors.
 fn colors_at(crossing: Crossing, colors: [Color?]) -> Colors {
   [colors[crossing.over], colors[crossing.under_in], colors[crossing.under_out]]
 }

@@ -1,9 +1,9 @@
 import ./key
-import ./marker { mark }
 import ./practice
-import ./proofreader { check_page }
-import ./sheet { read_sheet }
 import ./starts
+import ./testing/coloring_checks { mark }
+import ./testing/page_checks { check_page }
+import ./testing/page_reader { read_sheet }
 import ./worksheet
 
 fn check_printed(recipe: Recipe) {

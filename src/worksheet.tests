@@ -1,5 +1,5 @@
-import ./proofreader { check_copy }
-import ./sheet { read_sheet }
+import ./testing/page_checks { check_copy }
+import ./testing/page_reader { read_sheet }
 
 test "on a page of any size, each loop has its own number and boxes under it, and no hint" {
   set_time_limit(120s)

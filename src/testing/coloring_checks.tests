@@ -1,9 +1,9 @@
 // Checks the coloring and worked pages against each other, the puzzle and the key, with only the
 // printed pages to go on. A color is its name here, and a blank strand is "white".
 import random { Rng }
-import ./geometry { average }
-import ./reader { Figure, Gap }
-import ./sheet { Sheet }
+import ../geometry { average }
+import ./figure_reader { Figure, Gap }
+import ./page_reader { Sheet }
 
 // A loop, and the words under it.
 data Entry { figure: Figure, words: Text }
@@ -56,8 +56,12 @@ fn pupils_work(gaps: [Gap], start: [Text], edit rng: Rng) -> List<Text> {
   colors
 }
 
-// What the ticket's table says of a puzzle.
-pub data Findings { per_page: List<Int>, in_each_start: Int, without_clash: List<Int> }
+// What the pages were found to show, for a test to compare with what it expects.
+pub data Findings {
+  per_page: List<Int>,       // how many loops are on each coloring page
+  in_each_start: Int,        // how many strands are colored
+  without_clash: List<Int>,  // the numbers of the loops that are knots
+}
 
 pub fn mark(puzzle: Sheet, key: [Sheet], worked: [Sheet], coloring: [Sheet]) -> Findings {
   per_page = coloring.map(page => Int(page.figures.size))

@@ -3,8 +3,8 @@
 // move or hide something.
 import html
 import vectors { vec2 }
-import ./geometry { Circle, Point }
-import ./reader { Figure, Letter, Stroke }
+import ../geometry { Circle, Point }
+import ./figure_reader { Figure, Letter, Stroke }
 
 // An upright rectangle on the page.
 pub data Area { low: Point, high: Point }

@@ -1,7 +1,7 @@
 // Reads a figure as a person would: from its ink alone, by following each cord across its gaps.
 import vectors { vec2 }
-import ./diagram { Diagram, Face, Pass }
-import ./geometry { Circle, Point, Segment, distance }
+import ../diagram { Diagram, Face, Pass }
+import ../geometry { Circle, Point, Segment, distance }
 
 pub data Stroke { points: List<Point>, color: Text }
 

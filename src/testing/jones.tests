@@ -1,6 +1,6 @@
 // The Jones polynomial, worked out the slow way from its definition. It tells the tests which knot
 // a diagram is, using none of the program's moves, faces or colorings.
-import ./diagram { Pass }
+import ../diagram { Pass }
 
 // The coefficient of each power, with no zeros.
 pub type Polynomial = Map<Int, Int>
