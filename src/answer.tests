@@ -1,9 +1,7 @@
 import ./diagram { Diagram }
 import ./layout
 import ./tangle { Tangle }
-
-const trefoil = "A< b> C< a> B< c>"
-const false_trefoil = "A< B> C< a> b< c>"
+import ./testing/samples { false_trefoil, trefoil }
 
 fn drawn(code: Str) -> Picture {
   layout.draw(Tangle(Diagram.from_code(code))) else panic("not drawn")

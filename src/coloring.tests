@@ -1,4 +1,4 @@
-const trefoil = "A< b> C< a> B< c>"
+import ./testing/samples { false_trefoil, trefoil }
 
 fn colors(over: Color, under_in: Color, under_out: Color) -> CrossingColors {
   CrossingColors { over, under_in, under_out }
@@ -42,7 +42,7 @@ test "a crossing with two colors is refused, though each strand has one color" {
 }
 
 test "plain loops and the figure-eight knot can't be colored" {
-  code = each("", "A< a>", "A< B> C< a> b< c>", "A< b> C> d< B< a> D> c<")
+  code = each("", "A< a>", false_trefoil, "A< b> C> d< B< a> D> c<")
   expect Diagram.from_code(code).is_planar()
   expect find(Diagram.from_code(code)) is none
 }

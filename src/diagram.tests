@@ -1,4 +1,4 @@
-const trefoil = "A< b> C< a> B< c>"
+import ./testing/samples { trefoil }
 
 fn face_sizes(code: Str) -> List<Int> {
   Diagram.from_code(code).faces().map(face => Int(face.size)).sorted()

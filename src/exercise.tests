@@ -1,4 +1,5 @@
 import ./diagram { Diagram }
+import ./testing/samples { trefoil }
 
 // Reads a letter for each strand's color, or a dot for a blank.
 fn colors_in(code: Str) -> Colors {
@@ -9,8 +10,8 @@ fn is_accepted(code: Str, start: Str, key: Str?) -> Bool {
   is_sound(crossings_of(Diagram.from_code(code)), colors_in(start), key.map(it => colors_in(it)))
 }
 
-const curled_trefoil = "A< b> C< a> B< c> D< d>"
-const granny = "A< b> C< a> B< c> D< e> F< d> E< f>"
+const curled_trefoil = "{trefoil} D< d>"
+const granny = "{trefoil} D< e> F< d> E< f>"
 const figure_eight = "A< b> C> d< B< a> D> c<"
 
 test "a knot's start has to lead to the key's coloring, and not just to any" {

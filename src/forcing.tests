@@ -1,4 +1,4 @@
-const trefoil = "A< b> C< a> B< c>"
+import ./testing/samples { trefoil }
 
 fn crossings_in(code: Str) -> List<Crossing> { crossings_of(Diagram.from_code(code)) }
 

@@ -1,7 +1,4 @@
-const trefoil = "A< b> C< a> B< c>"
-
-// A trefoil's curve with one crossing switched, so that it's a plain loop.
-const false_trefoil = "A< B> C< a> b< c>"
+import ./testing/samples { false_trefoil, trefoil }
 
 test "a curl untwists, even where the numbering starts again" {
   expect apply(Diagram.from_code("D> d< {trefoil}"), :untwist(0)) == Diagram.from_code(trefoil)

@@ -1,6 +1,7 @@
 import random
 import ./diagram { Diagram }
 import ./scramble { Look, scramble }
+import ./testing/samples { trefoil }
 
 // Whether the links meet only at the crossings, and the other cord runs the right way at each.
 fn draws(necklace: Necklace, diagram: Diagram) -> Bool {
@@ -16,7 +17,7 @@ fn draws(necklace: Necklace, diagram: Diagram) -> Bool {
 }
 
 test "the first placing draws small diagrams, with curls inside curls" {
-  diagram = Diagram.from_code(each("A< a>", "A< B< b> a>", "A< b> C< a> B< c>"))
+  diagram = Diagram.from_code(each("A< a>", "A< B< b> a>", trefoil))
   expect draws(first_placing(Tangle(diagram), 10.0), diagram)
 }
 
@@ -28,7 +29,7 @@ test "the first placing draws scrambled loops" (seed: u32) {
 }
 
 test "a bead that's dragged across a cord makes a stray crossing" {
-  var necklace = first_placing(Tangle(Diagram.from_code("A< b> C< a> B< c>")), 10.0)
+  var necklace = first_placing(Tangle(Diagram.from_code(trefoil)), 10.0)
   necklace.beads[0] = vec2(100.0, 30.0)
   expect necklace.has_stray_crossing()
 }

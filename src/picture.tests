@@ -1,7 +1,6 @@
 import math { tau }
 import vectors { vec2 }
-
-const trefoil = "A< b> C< a> B< c>"
+import ./testing/samples { trefoil }
 
 fn traced(curve: fn(F64) -> Point) -> List<Point> {
   List.filled_by(600, i => curve(tau * F64(i) / 600.0))

@@ -1,7 +1,6 @@
 import ./geometry
 import ./testing/page_reader { read_sheet }
-
-fn pictures_for(recipe: Recipe) -> List<Picture> { puzzle.make(recipe).loops.map(it => it.picture) }
+import ./testing/samples { pictures_for }
 
 test "loops go four to a page, with their numbers, boxes and starts, and no hint" {
   recipe = Recipe { seed: 1, loops: 5, crossings: 7 }

@@ -1,9 +1,10 @@
 import ./testing/page_checks { check_copy }
 import ./testing/page_reader { read_sheet }
+import ./testing/samples { pictures_for }
 
 test "on a page of any size, each loop has its own number and boxes under it, and no hint" {
   set_time_limit(120s)
-  pictures = puzzle.make(Recipe { seed: 1, loops: 12, crossings: 7 }).loops.map(it => it.picture)
+  pictures = pictures_for(Recipe { seed: 1, loops: 12, crossings: 7 })
   for loops in 2..=12 {
     printed = read_sheet(page(Recipe { seed: 1, loops, crossings: 7 }, pictures[..loops]))
     printed.check_layout()
@@ -24,7 +25,7 @@ test "on a page of any size, each loop has its own number and boxes under it, an
 test "at another width it's the same page, with gaps that can still be seen" {
   set_time_limit(120s)
   recipe = Recipe { seed: 7, loops: 12, crossings: 8 }
-  pictures = puzzle.make(recipe).loops.map(it => it.picture)
+  pictures = pictures_for(recipe)
   expect least_width(recipe, pictures) == 120
 
   usual = read_sheet(page(recipe, pictures))
@@ -41,7 +42,7 @@ test "at another width it's the same page, with gaps that can still be seen" {
 test "a crowded page is refused just where it's too small to read, and is enlarged as it stands" {
   set_time_limit(300s)
   recipe = Recipe { seed: 14, loops: 12, crossings: 20 }
-  pictures = puzzle.make(recipe).loops.map(it => it.picture)
+  pictures = pictures_for(recipe)
   usual = read_sheet(page(recipe, pictures))
   expect usual.figures.any(figure => figure.cord_width < 40.0)
 
@@ -55,7 +56,7 @@ test "the least width works, and so does every larger one, but no smaller one" {
     (Recipe { seed: 776522, loops: 12, crossings: 12 }, 130),
     (Recipe { seed: 482800, loops: 9, crossings: 20 }, 121),
   )
-  pictures = puzzle.make(recipe).loops.map(it => it.picture)
+  pictures = pictures_for(recipe)
   expect least_width(recipe, pictures) == least
   for width in 120..least { expect page(recipe, pictures, width) fails TooCrowded {} }
   for width in least..=280 {
