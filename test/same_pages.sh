@@ -8,15 +8,11 @@
 # other loops has to give their pages another name and footer.
 #
 # PAGES is a checksum of every saved byte. Update it when you mean to change how the pages look.
-set -e
-export LC_ALL=C
+. "$(dirname "$0")/recorded.sh"
 
-checksum() { cksum | cut -d ' ' -f 1; }
-
-status=0
-while read -r seed loops crossings old_loops old_pages; do
-  folder="$seed-$loops-$crossings"
-  "$PROGRAM" "$folder" --seed "$seed" --loops "$loops" --crossings "$crossings" > /dev/null
+check_row() {
+  old_loops=$1 old_pages=$2
+  save_pages
 
   new_loops=$({
     grep -o "points='[^']*'" "$folder"/*-puzzle.svg
@@ -25,13 +21,13 @@ while read -r seed loops crossings old_loops old_pages; do
   new_pages=$(cat "$folder"/*.svg | checksum)
 
   if [ "$new_loops" != "$old_loops" ]; then
-    echo "$folder: this recipe now gives OTHER LOOPS, so old puzzles would get wrong keys"
-    status=1
+    report_change "this recipe now gives OTHER LOOPS, so old puzzles would get wrong keys"
   elif [ "$new_pages" != "$old_pages" ]; then
-    echo "$folder: the loops are the same, but PAGES is now $new_pages"
-    status=1
+    report_change "the loops are the same, but PAGES is now $new_pages"
   fi
-done <<'TABLE'
+}
+
+check_table <<'TABLE'
 0      12  7 3863705484 2047056058
 7      12  8 2316978230 3506275748
 2      11  9 2866281128  889128153
@@ -49,5 +45,3 @@ done <<'TABLE'
 14     12 20 2861689431  164899609
 18446744073709551615  2 10 2732340260  651035343
 TABLE
-
-exit $status
