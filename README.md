@@ -1,28 +1,36 @@
 # Knot or Just a Tangle
 
-Makes a printable page of tangled loops of cord. The reader decides which would open into a plain
-circle, and which are truly knotted. The key untangles each plain loop a move at a time, and shows
-that each of the others is knotted by coloring its strands, so that every crossing has one color or
-all three.
+This command makes a printable puzzle for a math class, with an answer key that you can trust. The
+puzzle is a page of tangled loops of cord, and the reader decides which would open into a plain circle
+and which are truly knotted. The key untangles each plain loop a move at a time. It shows that each of
+the others is knotted by coloring its strands, so that every crossing has one color or all three.
+
+## Making a puzzle
+Build the program, and give it a folder to save the pages in.
 
     stet build -o tmp/knots
-    tmp/knots tmp/pages
-    tmp/knots tmp/pages --seed 7 --loops 12 --crossings 8
-    tmp/knots tmp/pages --lesson
-    tmp/knots tmp/pages --width 128
+    tmp/knots tmp/pages --seed 1
 
-It saves the puzzle and the key's pages in the folder as SVG, and lists them, with names such as
-`knots-7-12x8-puzzle.svg` and `knots-7-12x8-key-01.svg`. Print them from a browser, on A4 or Letter.
+It saves the key and the puzzle as SVG, and lists them.
 
-| Option | | Default |
+    tmp/pages/knots-1-6x10-key-01.svg
+    tmp/pages/knots-1-6x10-key-02.svg
+    tmp/pages/knots-1-6x10-key-03.svg
+    tmp/pages/knots-1-6x10-puzzle.svg
+
+Each name gives the seed and the counts of loops and crossings. Print the pages from a browser, on A4
+or Letter. Leave out `--seed` to get a new puzzle.
+
+| Option | What it does | Default |
 |-|-|-|
-| `--loops` | how many loops are on the page, from 2 to 12 | 6 |
-| `--crossings` | how many crossings each has, from 7 to 20. More is harder | 10 |
-| `--seed` | makes the same puzzle again. It's printed at the foot of each page | a new one |
-| `--lesson` | also saves a lesson, coloring pages and worked pages | off |
-| `--width` | also saves a copy of the puzzle that's this many millimeters wide, from 120 to 280 | no copy |
+| `--loops` | It sets how many loops are on the page, from 2 to 12. | 6 |
+| `--crossings` | It sets how many crossings each has, from 7 to 20. More is harder. | 10 |
+| `--seed` | It makes the same puzzle again. The seed is at the foot of each page. | a new one |
+| `--lesson` | It also saves a lesson, coloring pages and worked pages. | off |
+| `--width` | It also saves a copy of the puzzle that's this many millimeters wide, from 120 to 280. | no copy |
 
-The usual page takes under a second, and the largest about five.
+The usual page takes under a second. The largest pages, with many loops of 20 crossings, take from
+about 4 to 13 seconds, depending on the seed and on your computer.
 
 ## Other paper sizes
 The pages are 190 mm wide. With `--width`, there's also a copy of the puzzle page at the width that
@@ -39,9 +47,9 @@ three more kinds of page.
 
 | Name ends in | For | What's on it |
 |-|-|-|
-| `lesson.svg` | pupils | The three moves, the coloring rule, and a trefoil colored a strand at a time |
-| `color-01.svg` onward | pupils | The puzzle's loops, four to a page, with lettered strands to color |
-| `worked-01.svg` onward | you | Each loop's answer and steps, up to a full coloring or a ringed clash |
+| `lesson.svg` | pupils | It teaches the three moves and the coloring rule, and colors a trefoil. |
+| `color-01.svg` onward | pupils | They have the puzzle's loops, four to a page, with lettered strands to color. |
+| `worked-01.svg` onward | you | They give each loop's answer and steps, up to a full coloring or a ringed clash. |
 
 Each loop has a *start* of a few colored strands. Where just one of a crossing's strands is blank, the
 rule forces its color, so nobody has to guess. A knot ends in the key's coloring. A tangle ends in a
@@ -60,8 +68,8 @@ A seed always keeps its loops, so these three stay as they are.
   have been seen on them, so they come up again from sheet to sheet.
 
 **A few puzzles can't have a lesson,** because no one mix of colors suits all of their knots. Then
-`--lesson` saves nothing and asks for another seed. That happened for 1 of about 170 puzzles of the
-largest size (seed 4320), and for none of over 1,000 with fewer crossings.
+`--lesson` saves nothing, exits with 1 and asks for another seed. That happened for 1 of about 170
+puzzles of the largest size (seed 4320), and for none of over 1,000 with fewer crossings.
 
 **The most crowded puzzles don't fit on A5,** because there's no room for both a 0.3 mm gap and a
 0.5 mm cord. Then `--width` saves nothing, exits with 1, and names the least width that fits:
@@ -79,85 +87,58 @@ twists, overlaps and slides (the Reidemeister moves) until it has the same numbe
 curls and loose overlaps as the others on its page. Then it's placed on paper and left to settle
 like a springy wire.
 
-## Why you can trust the key
-The program keeps each loop as a list of its crossings, and draws the picture from that list. No proof
-covers reading your options or what the SVG shows, and none says that a page can always be made.
+## What's proved, and what's only tested
+The program keeps each loop as a list of its crossings, and draws the picture from that list. The
+proofs about loops are about those lists, and none covers what the SVG shows.
 
-**Proved**, of those lists:
-- A loop that's called a tangle has no valid coloring with more than one color.
-- A loop that's called a knot can't be untangled by untwisting curls, pulling back overlaps and
-  sliding, in any order (src/invariance.stet). That it wouldn't help to add twists or overlaps first
-  is a standard theorem, which is only tested here.
-- A page has as many loops as you asked for, and each has exactly the crossings that you asked for.
-- At least a third of a page's loops are knots, and at least a third are tangles, to the nearest whole
-  loop. So a page of four may have just one of either.
-- No two loops on a page have the same list. That a repeat is also caught when it's mirrored, or listed
-  from another place on the cord, is only tested.
-- From a loop's start, forced steps in any order never get stuck. On a knot they keep to the key's
-  coloring, with no clash, until it's complete. On a tangle they can go on until there's a clash
-  (src/exercise.stet). One order is checked on every run, and it's proved that this settles all the
-  others. Working out which strands meet at each crossing, and which has which of the key's colors,
-  is only tested.
+### Proved
+- A loop that's called a tangle has no valid coloring with more than one color. One that's called a
+  knot can't be untangled by untwisting curls, pulling back overlaps and sliding, in any order.
+- A page has the counts of loops and crossings that you asked for, and no two loops have the same
+  list. At least a third are knots and a third are tangles, to the nearest whole loop, so a
+  page of four may have just one of either.
+- From a start, forced steps in any order never get stuck. On a knot they complete the key's coloring
+  with no clash, and on a tangle they can go on until there's a clash. The proof rests on one order,
+  which is checked on every run.
+- The command does nothing to files but make its folder and save pages. It saves none until all are
+  made, and stops at the first that fails.
+- `--width` adds one page at the end, and the others are made with the same names and bytes. The
+  copy's height is worked out correctly, and the width that's found for a refused copy is the least
+  that fits.
+- Given a figure's measurements, the cord that's chosen is at least 0.5 mm thick and leaves gaps of
+  at least 0.3 mm. Measurements that fit at one size also fit at any larger size.
 
-**Proved**, of saving and copying:
-- No page is saved until all have been made, and saving stops at the first page that fails.
-- The command does nothing to files but make its folder and save pages.
-- `--width` adds one page, which comes last, and the others are made with the same names and bytes as
-  without it. That the added page has a name of its own, and so isn't saved over another, is only
-  tested.
-- The copy's height is worked out correctly, to the nearest tenth of a millimeter.
-- The least width that's found for a refused copy does fit, and no smaller one does. That the message
-  prints that width is only tested.
-- A loop's gaps and cord that meet their limits at one size also meet them at any larger size. That a
-  whole copy therefore fits at every larger width, up to 280, is only tested, for two puzzles.
+### Checked on every run
+Nothing is saved unless these hold. It's proved that no loop skips the first two.
+- Each untangling is legal, adds no crossing, matches its pictures and ends in a plain circle. Each
+  coloring has one color on each strand, one or all three at each crossing, and more than one in all.
+- A page's loops have equal numbers of curls, overlaps and changes between over and under.
+- Each drawn line has just the crossings on its list, at about 45 degrees or more, and its cords stay
+  apart elsewhere. Its gaps and cord are wide enough when it's printed at 100%.
+- Each start has two colors or more and leaves a blank at every crossing. Its forced steps reach every
+  strand, if you go on past any clash.
+- Each letter is clear of other letters and gaps, and other strands are at least 1.2 times as far off
+  as its own.
 
-**Checked on every run**, before anything is saved. It's proved that no loop skips the first three.
-- Each untangling is replayed. Every move has to be legal, add no crossing and lead to the next
-  picture, and the last has to leave no crossings.
-- Each coloring has one color on each strand, one or all three at each crossing, and more than one
-  color in all.
-- The loops on a page have equal numbers of curls, overlaps and changes between over and under.
-  Counting those is only tested.
-- Each picture's crossings are read back from its drawn line, and have to match its list. Cords have
-  to cross at about 45 degrees or more, with room for their gaps, and stay apart elsewhere.
-- Each figure is measured at the size that it's printed. Its gaps have to be 0.3 mm or more, with
-  its cord drawn thinner if need be, but no thinner than 0.5 mm. The thickness that's chosen for the
-  cord is proved to meet both limits, if the measuring is right. The measuring is only tested, and
-  assumes printing at 100%. A reduced copy is measured at its own size, and an enlarged one at 190 mm,
-  since its gaps only grow.
-- Each start has two colors or more and leaves a blank at every crossing, and its forced steps reach
-  every strand.
-- Each letter is clear of the other letters and the gaps, and every other strand is at least 1.2
-  times as far from its center as its own.
-
-**Only tested:**
-- That the SVG shows all this. A test reads the saved pages of six recipes, one of the largest size,
-  by where their ink falls. It checks each step, coloring, heading, caption, count and gap, and that
-  nothing overlaps or runs off the page. The width of text is estimated, since fonts vary.
-- That the coloring and worked pages show it too. A test reads those of nine recipes, one of the
-  largest size. It checks each letter, start, step and ring, and colors each loop in 20 random
-  orders. Another reads the lesson's pictures and captions.
-- That blue, red, yellow and blank strands can be told apart on a gray photocopy. On all of the pages
-  above, any two are at least 50 apart in lightness, on a scale from 0 to 255.
-- That a copy has the size that you asked for, and shows the puzzle's loops, numbers, boxes and words
-  in the same places. Tests read the copies of six recipes, one of the largest size, and measure
-  their gaps.
-- That a puzzle's starts have the same mix of colors, and that no fewer strands would do. A slow model
-  tries every smaller start for six recipes.
-- That pupils' pages treat knots and tangles alike. They're drawn from the pictures and starts alone.
-  Starts are drawn by lot, and where it can, a tangle's copies the key's habits, such as a blue last
-  strand. In a trial on 9,000 loops, a program that learned from the starts' letters and colors
-  guessed 52% to 57% of the answers.
-- That each number and its boxes are under the right loop, for every count of loops.
-- That scrambling and the allowed moves keep a knot's type, and that the key prints the right name
-  for a knot. Tests compare Jones polynomials with published ones, up to 13 crossings.
-- That a seed gives the loops that it always has, so a key can be made long after its puzzle.
-  test/same_pages.sh has a record of 16 recipes, and would miss a change that touched only others.
-  test/same_starts.sh does the same for the starts of five, and test/same_copies.sh for every byte of
-  six puzzle pages and their copies.
-- That a crash, a power cut or a failing disk leaves no puzzle without its whole key, that two runs
-  can share a folder, and that other files in it are left alone.
-- That the key and the worked pages are saved before any page for pupils.
-- That no part of a loop hangs by two cords, other than a curl.
-- That a page can always be filled and lettered. If not, the command saves nothing and asks for
-  another seed. No such seed is known, so no test sees that message.
+### Only tested
+- **The pages** show all of this, with the right words, numbers and boxes, nothing overlapping, and
+  colors that differ in gray. Tests read the lesson, the keys of six puzzles, the coloring and worked
+  pages of nine and the copies of six, up to the largest size. They estimate the width of text.
+- **The helpers** that the proofs and checks rely on are right. They count curls, overlaps and changes,
+  measure gaps, find which strands meet and which color the key gives each, and catch a repeated loop
+  that's mirrored or listed from another place.
+- **A knot keeps its type** under every move, so adding twists or overlaps wouldn't help to untangle
+  it, which is a standard theorem. The key names it correctly. Tests use Jones polynomials, up to 13
+  crossings.
+- **The starts** have the same mix of colors and as few strands as possible, for six puzzles.
+- **Pupils' pages** treat knots and tangles alike. In a trial on 9,000 loops, a program that learned
+  from the starts guessed 52% to 57% of the answers. No part of a loop but a curl hangs by two cords.
+- **A copy** has a name of its own, the size that you asked for and the puzzle's layout. A refusal
+  prints the width that was found. For two puzzles, the whole copy fits at every larger width.
+- **A seed** gives what it always has. The scripts in test/ record the loops of 16 puzzles, the starts
+  of five and the puzzle page and copy of six, and would miss a change that touched only others.
+- **The command** reads your options correctly, and saves the key and worked pages before any for
+  pupils. A crash, a power cut or a failing disk leaves no puzzle without its whole key. Two runs can
+  share a folder, and other files in it are left alone.
+- **A page can be filled and lettered** for every seed that's been tried. If one couldn't, the command
+  would save nothing and ask for another seed, but no test sees that message.
